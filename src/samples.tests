@@ -1,0 +1,19 @@
+// Hand-made piles for the tests.
+import ./geometry { point }
+import ./pile { Pile, Print, Sheet }
+
+pub fn square(letter: Char, x: F64, y: F64, side: F64 = 40.0, degrees: F64 = 0.0) -> Sheet {
+  angle = degrees.to_radians()
+  Sheet { letter, pattern: :dots, center: point(x, y), width: side, height: side, angle }
+}
+
+pub fn without_cat(sheets: [Sheet]) -> Pile { Pile { sheets, cat_turn: sheets.size, prints: [] } }
+
+pub fn with_print(sheets: [Sheet], cat_turn: Size, x: F64, y: F64) -> Pile {
+  Pile { sheets, cat_turn, prints: [Print { center: point(x, y), angle: 0.0 }] }
+}
+
+// A, then a print on it, and then B over the print's toes.
+pub fn sandwich() -> Pile {
+  with_print([square('A', 50.0, 50.0), square('B', 80.0, 60.0)], 1, 60.0, 55.0)
+}

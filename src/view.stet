@@ -1,0 +1,38 @@
+// The pieces of a pile that show from above. The pictures and the evidence both come from these.
+import ./geometry { Point, Polygon, Segment }
+import ./pile { Pile, Print, Sheet, desk }
+
+// What shows of one sheet's paper and of its outline.
+pub data SheetView { sheet: Sheet, pieces: List<Polygon>, edges: List<Segment> }
+
+pub data PrintView { print: Print, pieces: List<Polygon> }
+
+// The sheets run from the bottom up. Prints that are wholly buried are left out.
+pub data View { sheets: List<SheetView>, prints: List<PrintView> }
+
+pub fn View.new(pile: Pile) -> View {
+  outlines = pile.sheets.map(sheet => sheet.outline())
+  var sheets = List<SheetView>(), prints = List<PrintView>()
+  for layer, sheet in pile.sheets {
+    covers = outlines[layer + 1..]
+    var edges = outlines[layer].edges()
+    for cover in covers { edges = edges.flat_map(edge => edge.outside(cover)) }
+    sheets.push(SheetView { sheet, pieces: uncovered([outlines[layer]], covers), edges })
+  }
+
+  for print in pile.prints {
+    pads = print.pads().filter_map(pad => pad.inside(desk()))
+    pieces = uncovered(pads, outlines[pile.cat_turn..])
+    if not pieces.is_empty() { prints.push(PrintView { print, pieces }) }
+  }
+
+  View { sheets, prints }
+}
+
+pub fn uncovered(take shapes: List<Polygon>, covers: [Polygon]) -> List<Polygon> {
+  var pieces = shapes
+  for cover in covers { pieces = pieces.flat_map(piece => piece.outside(cover)) }
+  pieces
+}
+
+pub fn SheetView.shows_at(self, spot: Point) -> Bool { @pieces.any(piece => piece.contains(spot)) }

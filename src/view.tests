@@ -1,0 +1,59 @@
+import random
+import ./geometry { point, total_area }
+import ./probe { covers, look }
+import ./samples { sandwich, square, with_print }
+
+test "a later sheet hides paper and ink" {
+  view = View(sandwich())
+  expect view.sheets.map(shown => total_area(shown.pieces).round()) == [1300.0, 1600.0]
+  expect view.sheets[0].edges.sum(edge => edge.length()).round() == 120.0
+  expect view.prints[0].pieces.all(piece => piece.corners.all(corner => corner.x < 60.001))
+}
+
+test "a print across an edge is whole, and a buried one is gone" {
+  [shown] = View(with_print([square('A', 50.0, 50.0)], 1, 70.0, 50.0)).prints else panic("no print")
+  expect shown.pieces == shown.print.pads()
+  expect View(with_print([square('A', 50.0, 50.0)], 0, 50.0, 50.0)).prints.is_empty()
+}
+
+fn any_spot(edit rng: random.Rng) -> Point {
+  point(40.0 + 70.0 * rng.float(), 40.0 + 70.0 * rng.float())
+}
+
+fn any_pile(edit rng: random.Rng) -> Pile {
+  var pile = Pile { sheets: [], cat_turn: rng.below(7), prints: [] }
+  for letter in "ABCDEF".chars {
+    center = any_spot(edit rng)
+    pile.sheets.push(square(letter, center.x, center.y, degrees: 360.0 * rng.float()))
+    pile.prints.push(Print { center: any_spot(edit rng), angle: 7.0 * rng.float() })
+  }
+
+  pile
+}
+
+test "the pieces show what a replay finds at each spot" (seed: u32) {
+  var rng = random.new(seed)
+  pile = any_pile(edit rng)
+  view = View(pile)
+  for _ in 0..100 {
+    spot = any_spot(edit rng)
+    seen = look(pile, spot)
+    for shown in view.sheets {
+      expect shown.shows_at(spot) == (seen.letter == shown.sheet.letter)
+    }
+
+    expect seen.is_inky == view.prints.any(shown => shown.pieces.any(piece => piece.contains(spot)))
+  }
+}
+
+test "an edge shows just where no later sheet covers it" (seed: u32) {
+  var rng = random.new(seed)
+  pile = any_pile(edit rng)
+  for layer, shown in View(pile).sheets {
+    for edge in shown.sheet.outline().edges() {
+      spot = edge.from.mix(edge.to, rng.float())
+      is_buried = pile.sheets[layer + 1..].any(later => covers(later, spot))
+      expect shown.edges.any(part => part.distance_to(spot) < 1e-9) == not is_buried
+    }
+  }
+}
