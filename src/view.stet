@@ -1,5 +1,5 @@
 // The pieces of a pile that show from above. The pictures and the evidence both come from these.
-import ./geometry { Point, Polygon, Segment }
+import ./geometry { Point, Polygon, Segment, total_area }
 import ./pile { Pile, Print, Sheet, desk }
 
 // What shows of one sheet's paper and of its outline.
@@ -36,3 +36,8 @@ pub fn uncovered(take shapes: List<Polygon>, covers: [Polygon]) -> List<Polygon>
 }
 
 pub fn SheetView.shows_at(self, spot: Point) -> Bool { @pieces.any(piece => piece.contains(spot)) }
+
+// Returns how much of `shapes` lies where this sheet shows.
+pub fn SheetView.area_shown_of(self, shapes: [Polygon]) -> F64 {
+  @pieces.sum(piece => total_area(shapes.filter_map(shape => shape.inside(piece))))
+}

@@ -1,5 +1,5 @@
 import random
-import ./geometry { point, total_area }
+import ./geometry { point }
 import ./probe { covers, look }
 import ./samples { sandwich, square, with_print }
 

@@ -1,0 +1,109 @@
+// Gathers what a reader can tell about the order by looking.
+//
+// Two sheets that merely meet along a line aren't a clue, since that line could be the edge of
+// either. The reader has to see a corner, or one edge running on where another one stops.
+import ./geometry { Point, Segment, distance, total_area }
+import ./labels { Label, label_radius }
+import ./pile { Event, Sheet, print_radius }
+import ./view { PrintView, SheetView, View }
+
+// Nothing else may be this close to the spot where an overlap shows.
+pub const clear_radius = 6.0
+
+// Edges that cross at a smaller angle leave a sliver. At a larger one they look square, as if the
+// sheets lay side by side.
+const min_crossing_degrees = 30.0
+const max_crossing_degrees = 80.0
+
+// Any part of a print that a clue depends on is at least this share of a whole print.
+const min_ink_share = 1.0 / 3.0
+
+// A sheet's edge has to cut through this length of ink, and not just slip between the pads.
+const min_cut_length = 4.0
+
+pub type Sign =
+  | corner       // The later sheet's corner lies on the earlier sheet.
+  | crossing     // The earlier sheet's edge disappears under the later sheet.
+  | print_on     // A print is on the sheet.
+  | print_under  // The sheet hides part of a print.
+
+pub data Clue { earlier: Event, later: Event, sign: Sign, at: Point }
+
+pub fn gather(view: View, labels: [Label]) -> List<Clue> {
+  var clues = List<Clue>()
+  for upper, shown in view.sheets {
+    for lower in 0..upper {
+      found = overlap_signs(view.sheets[lower].sheet, shown.sheet)
+      clues += found.filter(clue => is_in_plain_sight(view, labels, lower, upper, clue.at))
+    }
+
+    clues += view.prints.filter_map(print => ink_clue(shown, print))
+  }
+
+  clues
+}
+
+// Returns the clues that two sheets would give if they were alone on the desk.
+fn overlap_signs(lower: Sheet, upper: Sheet) -> List<Clue> {
+  (earlier, later) = (Event.sheet(lower.letter), Event.sheet(upper.letter))
+  (below, above) = (lower.outline(), upper.outline())
+  deep_corners = above.corners.filter(corner => below.distance_to(corner) <= -clear_radius)
+  var clues = deep_corners.map(at => Clue { earlier, later, sign: :corner, at })
+  for top in above.edges() {
+    for bottom in below.edges() {
+      if bold_crossing(top, bottom) is some(at) {
+        clues.push(Clue { earlier, later, sign: :crossing, at })
+      }
+    }
+  }
+
+  clues
+}
+
+// Returns where two edges cross, if they do so at a clear slant and both run well past that spot.
+fn bold_crossing(a: Segment, b: Segment) -> Point? {
+  spot = try a.crossing(b)
+  degrees = a.direction().dot(b.direction()).abs().acos().to_degrees()
+  is_slanted = min_crossing_degrees <= degrees <= max_crossing_degrees
+  runs_past = [a.from, a.to, b.from, b.to].all(end => distance(end, spot) >= clear_radius)
+  if is_slanted and runs_past { spot } else { none }
+}
+
+// Whether no label, print or third sheet gets in the way of two layers around a spot.
+fn is_in_plain_sight(view: View, labels: [Label], lower: Size, upper: Size, spot: Point) -> Bool {
+  for layer in lower + 1..view.sheets.size {
+    if layer != upper and intrudes(view.sheets[layer], spot) { return false }
+  }
+
+  labels.all(label => distance(label.at, spot) >= clear_radius + label_radius)
+    and view.prints.all(shown => distance(shown.print.center, spot) >= clear_radius + print_radius)
+}
+
+fn intrudes(other: SheetView, spot: Point) -> Bool {
+  other.sheet.outline().contains(spot)
+    or other.edges.any(edge => edge.distance_to(spot) < clear_radius)
+}
+
+fn ink_clue(paper: SheetView, ink: PrintView) -> Clue? {
+  at = ink.print.center
+  if paper.sheet.outline().distance_to(at) > print_radius { return none }
+
+  pads = ink.print.pads()
+  noticeable = min_ink_share * total_area(pads)
+  sheet = Event.sheet(paper.sheet.letter)
+  if paper.area_shown_of(ink.pieces) >= noticeable {
+    return Clue { earlier: sheet, later: :cat, sign: :print_on, at }
+  }
+
+  // The reader sees some of the print, and clean paper where the rest of it should be.
+  missing = paper.area_shown_of(pads) - paper.area_shown_of(ink.pieces)
+  showing = total_area(ink.pieces)
+  if missing < noticeable or showing < noticeable { return none }
+
+  // If a second sheet hid some of it too, this one's edge might not touch any ink that shows.
+  if missing + showing < 0.999 * total_area(pads) { return none }
+
+  cuts = paper.edges.flat_map(edge => pads.filter_map(pad => edge.inside(pad)))
+  if cuts.sum(cut => cut.length()) < min_cut_length { return none }
+  Clue { earlier: :cat, later: sheet, sign: :print_under, at }
+}
