@@ -1,0 +1,88 @@
+// Decides whether clues leave exactly one order of events.
+import ./evidence { Clue }
+import ./pile { Event }
+
+pub spec fn is_shown(clues: [Clue], earlier: Event, later: Event) -> Bool {
+  any clue in clues { clue.earlier == earlier and clue.later == later }
+}
+
+// No clue has a later event of `order` coming before an earlier one, or before itself.
+pub spec fn fits(order: [Event], clues: [Clue]) -> Bool {
+  every i in 0..order.size {
+    every j in 0..=i { not is_shown(clues, order[i], order[j]) }
+  }
+}
+
+// The order fits, and a clue joins each event to the next.
+pub spec fn is_chain(order: [Event], clues: [Clue]) -> Bool {
+  fits(order, clues) and every i in 1..order.size { is_shown(clues, order[i - 1], order[i]) }
+}
+
+// A reader's guess has a box for each event, and leaves no event out.
+pub spec fn is_arrangement(guess: [Event], events: [Event]) -> Bool {
+  guess.size == events.size and every event in events { guess.has(event) }
+}
+
+pub fn clue_between(clues: [Clue], earlier: Event, later: Event) -> Clue? {
+  claim (result is not none) == is_shown(clues, earlier, later)
+  claim if result is some(found) { found.earlier == earlier and found.later == later }
+  claim if result is some(found) {
+    any clue in clues { identical(clue, found) }
+  }
+
+  clues.first_where(clue => clue.earlier == earlier and clue.later == later)
+}
+
+// Neighbors with no clue between them could trade places, so nothing less than a chain will do.
+pub fn is_only_order(order: [Event], clues: [Clue]) -> Bool {
+  claim result == is_chain(order, clues)
+
+  for i, event in order {
+    invariant is_chain(order[..i], clues)
+
+    if i > 0 and clue_between(clues, order[i - 1], event) is none { return false }
+    for j in 0..i + 1 {
+      invariant every k in 0..j { not is_shown(clues, event, order[k]) }
+
+      if clue_between(clues, event, order[j]) is not none { return false }
+    }
+  }
+
+  true
+}
+
+// However a reader arranges the events, only the chain's own order fits the clues.
+pub proof fn no_other_order_fits(order: [Event], guess: [Event], clues: [Clue]) {
+  require is_chain(order, clues), is_arrangement(guess, order), fits(guess, clues)
+  claim guess == order
+
+  prove every turn in 0..order.size { guess[turn] == order[turn] } by {
+    no_sooner(order, guess, clues, turn)
+    no_later(order, guess, clues, turn)
+    prove guess.has(order[turn])
+  }
+}
+
+proof fn no_sooner(order: [Event], guess: [Event], clues: [Clue], turn: Int) {
+  require is_chain(order, clues), is_arrangement(guess, order), fits(guess, clues)
+  require 0 <= turn < order.size
+  claim every box in 0..turn { guess[box] != order[turn] }
+  decreases turn
+
+  if turn > 0 {
+    no_sooner(order, guess, clues, turn - 1)
+    prove guess.has(order[turn - 1]) and is_shown(clues, order[turn - 1], order[turn])
+  }
+}
+
+proof fn no_later(order: [Event], guess: [Event], clues: [Clue], turn: Int) {
+  require is_chain(order, clues), is_arrangement(guess, order), fits(guess, clues)
+  require 0 <= turn < order.size
+  claim every box in turn + 1..guess.size { guess[box] != order[turn] }
+  decreases order.size - turn
+
+  if turn + 1 < order.size {
+    no_later(order, guess, clues, turn + 1)
+    prove guess.has(order[turn + 1]) and is_shown(clues, order[turn], order[turn + 1])
+  }
+}
