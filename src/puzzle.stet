@@ -1,0 +1,41 @@
+// A pile that is fair to ask about. Only this module can make one, and the pages draw nothing else.
+import ./evidence { Clue, gather }
+import ./labels { Label, place_labels }
+import ./order { fits, is_arrangement, is_chain, is_only_order, no_other_order_fits }
+import ./pile { Event, Pile }
+import ./view { View }
+
+pub type Puzzle {
+  pub readonly pile: Pile,
+  pub readonly view: View,
+  pub readonly labels: List<Label>,
+  pub readonly clues: List<Clue>,
+  pub readonly answer: List<Event>,
+}
+  claim is_chain(@answer, @clues)
+  claim @labels.size == @view.sheets.size
+
+// Returns none if a sheet has no room for its label, or what shows leaves the order in doubt.
+pub fn Puzzle.of(pile: Pile) -> Puzzle? {
+  claim if result is some(puzzle) {
+    identical(puzzle.pile, pile)
+      and puzzle.answer == pile.events()
+      and identical(puzzle.view, View(pile))
+      and identical(puzzle.clues, gather(puzzle.view, puzzle.labels))
+  }
+
+  view = View(pile)
+  labels = try place_labels(view)
+  clues = gather(view, labels)
+  answer = pile.events()
+  if not is_only_order(answer, clues) { return none }
+  Puzzle { pile, view, labels, clues, answer }
+}
+
+// A reader who follows the clues can't be marked wrong, and one who defies them can't be right.
+pub proof fn only_the_answer_fits(puzzle: Puzzle, guess: [Event]) {
+  require is_arrangement(guess, puzzle.answer)
+  claim fits(guess, puzzle.clues) == (guess == puzzle.answer)
+
+  if fits(guess, puzzle.clues) { no_other_order_fits(puzzle.answer, guess, puzzle.clues) }
+}
