@@ -52,7 +52,7 @@ pub fn Print.pads(self) -> List<Polygon> { paw.map(pad => pad.placed(@center, @a
 pub type Event = sheet(Char) | cat
 
 // The sheets are in the order that they fell, and the cat walked after the first `cat_turn`.
-pub data Pile { sheets: List<Sheet>, cat_turn: Size, prints: List<Print> }
+pub data Pile { sheets: List<Sheet>, cat_turn: Size, spill: Point, prints: List<Print> }
 
 pub fn Pile.events(self) -> List<Event> {
   var events = @sheets.map(sheet => Event.sheet(sheet.letter))
@@ -62,9 +62,7 @@ pub fn Pile.events(self) -> List<Event> {
 
 // Returns the pile as it was after its first `count` events.
 pub fn Pile.stage(self, count: Size) -> Pile {
-  if count <= @cat_turn {
-    return Pile { sheets: @sheets[..count], cat_turn: @cat_turn, prints: [] }
-  }
+  if count <= @cat_turn { return Pile { ..self, sheets: @sheets[..count], prints: [] } }
 
   Pile { ..self, sheets: @sheets[..count - 1] }
 }

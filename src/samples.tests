@@ -2,15 +2,19 @@
 import ./geometry { point }
 import ./pile { Pile, Print, Sheet }
 
+const spill = point(16.0, 16.0)
+
 pub fn square(letter: Char, x: F64, y: F64, side: F64 = 40.0, degrees: F64 = 0.0) -> Sheet {
   angle = degrees.to_radians()
   Sheet { letter, pattern: :dots, center: point(x, y), width: side, height: side, angle }
 }
 
-pub fn without_cat(sheets: [Sheet]) -> Pile { Pile { sheets, cat_turn: sheets.size, prints: [] } }
+pub fn without_cat(sheets: [Sheet]) -> Pile {
+  Pile { sheets, cat_turn: sheets.size, spill, prints: [] }
+}
 
 pub fn with_print(sheets: [Sheet], cat_turn: Size, x: F64, y: F64) -> Pile {
-  Pile { sheets, cat_turn, prints: [Print { center: point(x, y), angle: 0.0 }] }
+  Pile { sheets, cat_turn, spill, prints: [Print { center: point(x, y), angle: 0.0 }] }
 }
 
 // A, then a print on it, and then B over the print's toes.

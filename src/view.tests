@@ -21,7 +21,7 @@ fn any_spot(edit rng: random.Rng) -> Point {
 }
 
 fn any_pile(edit rng: random.Rng) -> Pile {
-  var pile = Pile { sheets: [], cat_turn: rng.below(7), prints: [] }
+  var pile = Pile { sheets: [], cat_turn: rng.below(7), spill: point(0.0, 0.0), prints: [] }
   for letter in "ABCDEF".chars {
     center = any_spot(edit rng)
     pile.sheets.push(square(letter, center.x, center.y, degrees: 360.0 * rng.float()))

@@ -1,0 +1,126 @@
+// Builds a pile one event at a time, keeping only the drops after which it's still a fair puzzle.
+import math { pi }
+import random { Rng }
+import ./geometry { heading, point, total_area }
+import ./pile { Pattern, Pile, Sheet, desk, desk_height, desk_width }
+import ./puzzle { Puzzle }
+import ./trail { choose_spill, spill_radius, walk }
+import ./view { uncovered }
+
+// There are 12 patterns.
+pub type SheetCount = Int where 3 <= it <= 12
+
+const alphabet = "ABCDEFGHIJKL"
+
+// The answer goes in a children's magazine, and mustn't be a giveaway either.
+const unwanted_runs: List<Text> = ["ABC", "DICK", "FAG", "FCK", "FECK"]
+
+const max_piles = 2000
+const tries_for_each_event = 1500
+
+// More choices spread the sheets more evenly, and fewer leave a deeper heap.
+const choices_for_each_sheet = 3
+
+// Overlapping sheets are turned at least this far from each other, so their edges stay distinct.
+const min_tilt_degrees = 9.0
+
+// Returns none if every pile reaches a dead end.
+pub fn make(seed: u64, count: SheetCount) -> Puzzle? {
+  var rng = random.stream(seed, count)
+
+  // The turn is chosen once, or the turns that are easy to build would come up most.
+  margin = max(1, count / 3)
+  cat_turn = rng.between(margin, count - margin)
+  for _ in 0..max_piles {
+    if build(edit rng, count, cat_turn) is some(puzzle) { return puzzle }
+  }
+
+  none
+}
+
+fn build(edit rng: Rng, count: SheetCount, cat_turn: Size) -> Puzzle? {
+  var puzzle =
+    try Puzzle.of(Pile { sheets: [], cat_turn, spill: choose_spill(edit rng), prints: [] })
+  letters = shuffled_letters(edit rng, count)
+  patterns = rng.sample(Pattern.all, count)
+  for turn in 0..count {
+    if turn == cat_turn { puzzle = try let_cat_walk(edit rng, puzzle.pile) }
+    blank = cut_sheet(edit rng, letters[turn], patterns[turn], count)
+    puzzle = try drop_sheet(edit rng, puzzle.pile, blank)
+  }
+
+  puzzle
+}
+
+fn shuffled_letters(edit rng: Rng, count: SheetCount) -> List<Char> {
+  var letters = alphabet[..count].char_list()
+  loop {
+    rng.shuffle(edit letters)
+    spelled = letters.map(letter => "{letter}").join("")
+    if not unwanted_runs.any(run => spelled.contains(run)) { return letters }
+  }
+}
+
+// The more sheets there are, the smaller each one is.
+fn cut_sheet(edit rng: Rng, letter: Char, pattern: Pattern, count: SheetCount) -> Sheet {
+  area = 1.2 * desk_width * desk_height / F64(count + 4) * (0.85 + 0.3 * rng.float())
+  width = (area / (1.1 + 0.5 * rng.float())).sqrt()
+  Sheet { letter, pattern, center: point(0.0, 0.0), width, height: area / width, angle: 0.0 }
+}
+
+fn let_cat_walk(edit rng: Rng, pile: Pile) -> Puzzle? {
+  top = pile.sheets.last() else panic("the cat never walks first")
+  for _ in 0..tries_for_each_event {
+    target = top.center + heading(2.0 * pi * rng.float()) * (top.width / 2.0)
+    prints = walk(edit rng, pile.spill, target) else continue
+    if Puzzle.of(Pile { ..pile, prints }) is some(puzzle) { return puzzle }
+  }
+
+  none
+}
+
+// Of a few fair drops, keeps the one that covers the most bare desk.
+fn drop_sheet(edit rng: Rng, pile: Pile, blank: Sheet) -> Puzzle? {
+  outlines = pile.sheets.map(earlier => earlier.outline())
+  var best: Puzzle? = none, most_bare = -1.0, choices = 0
+  for _ in 0..tries_for_each_event {
+    center = point(desk_width * rng.float(), desk_height * rng.float())
+    sheet = Sheet { ..blank, center, angle: pi * (rng.float() - 0.5) }
+    if not lands_well(pile, sheet) { continue }
+    puzzle = Puzzle.of(Pile { ..pile, sheets: pile.sheets + [sheet] }) else continue
+
+    bare = total_area(uncovered([sheet.outline()], outlines))
+    if bare > most_bare {
+      best = puzzle
+      most_bare = bare
+    }
+
+    choices += 1
+    if choices == choices_for_each_sheet { break }
+  }
+
+  best
+}
+
+fn lands_well(pile: Pile, sheet: Sheet) -> Bool {
+  outline = sheet.outline()
+  if outline.corners.any(corner => desk().distance_to(corner) > -3.0) { return false }
+  if outline.distance_to(pile.spill) < spill_radius { return false }
+  if pile.sheets.any(other => is_aligned(sheet, other) and overlaps(sheet, other)) { return false }
+
+  previous = pile.sheets.last() else return true
+
+  // The sheets on either side of the walk stay apart, so that only the trail can order them.
+  if pile.sheets.size == pile.cat_turn {
+    not overlaps(sheet, previous)
+  } else {
+    overlaps(sheet, previous)
+  }
+}
+
+fn overlaps(a: Sheet, b: Sheet) -> Bool { a.outline().inside(b.outline()) is not none }
+
+fn is_aligned(a: Sheet, b: Sheet) -> Bool {
+  quarter_turns = (a.angle - b.angle).to_degrees() / 90.0
+  (quarter_turns - quarter_turns.round()).abs() * 90.0 < min_tilt_degrees
+}
