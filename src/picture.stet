@@ -1,0 +1,84 @@
+// Draws a pile as SVG, from its visible pieces alone. They don't overlap, so the sheets can go in
+// alphabetical order, and the file doesn't list the answer.
+import markup
+import ./geometry { Point, Polygon, Segment, point }
+import ./labels { Label, label_radius }
+import ./pile { Pile, desk_height, desk_width }
+import ./view { SheetView, View, uncovered }
+
+const patterns: Html = embed "art/patterns.html"
+const desk_art: Html = embed "art/desk.html"
+
+// Outlines have the ink's color too, so that a print across an edge looks whole.
+pub const ink = "#22204a"
+
+// The shapes that the pictures refer to. A document needs them once.
+pub fn definitions() -> Html { "<defs>\n{patterns}{desk_art}</defs>\n" }
+
+pub fn number(value: F64) -> Text { value.to_fixed(3).without_trailing_zeros() }
+
+pub fn coordinates(spot: Point) -> Text { "{number(spot.x)} {number(spot.y)}" }
+
+pub fn draw_desk(pile: Pile, labels: [Label]) -> Html {
+  """
+    <use href="#desk"/>
+    {draw_bottle(pile)}
+    {draw_view(View(pile))}
+    {labels.sorted_by(label => label.letter).map(draw_label)}
+    <rect width="{desk_width}" height="{desk_height}" fill="none" stroke="#a87c4a" stroke-width="1.2" rx="1"/>
+    """
+}
+
+// The bottle stands in its corner until the cat knocks it over.
+fn draw_bottle(pile: Pile) -> Html {
+  place = "translate({coordinates(pile.spill)})"
+  first = pile.prints.first() else return "<use href=\"#bottle\" transform=\"{place}\"/>"
+  "<use href=\"#spill\" transform=\"{place} rotate({number(first.angle.to_degrees())})\"/>"
+}
+
+pub fn draw_view(view: View) -> Html {
+  sheets = view.sheets.sorted_by(shown => shown.sheet.letter)
+  edges = segments_path(sheets.flat_map(shown => shown.edges))
+  prints = polygons_path(view.prints.flat_map(shown => shown.pieces))
+  """
+    {sheets.map(draw_paper)}
+    <path fill="{ink}" fill-opacity=".2" d="{polygons_path(shadows(view))}"/>
+    <path fill="none" stroke="{ink}" stroke-width=".45" stroke-linecap="round" d="{edges}"/>
+    <path class="prints" fill="{ink}" d="{prints}"/>
+    """
+}
+
+// The pieces are drawn in the sheet's own frame, so that its pattern turns with it.
+fn draw_paper(shown: SheetView) -> Html {
+  sheet = shown.sheet
+  upright = polygons_path(shown.pieces.map(piece => piece.placed(point(0.0, 0.0), -sheet.angle)))
+  turn = "rotate({number(sheet.angle.to_degrees())})"
+  "<path class=\"paper\" fill=\"url(#{sheet.pattern})\" transform=\"{turn}\" d=\"{upright}\"/>\n"
+}
+
+fn shadows(view: View) -> List<Polygon> {
+  outlines = view.sheets.map(shown => shown.sheet.outline())
+  var pieces = List<Polygon>()
+  for layer, outline in outlines {
+    pieces += uncovered([outline.placed(point(0.7, 0.9), 0.0)], outlines[layer..])
+  }
+
+  pieces.sorted_by(piece => piece.corners[0].x)
+}
+
+pub fn draw_label(label: Label) -> Html {
+  """
+    <g class="label" transform="translate({coordinates(label.at)})">
+      <circle r="{label_radius}" fill="#fff" stroke="{ink}" stroke-width=".4"/>
+      <text y="2.2" font-size="6.2" font-weight="bold" text-anchor="middle">{label.letter}</text>
+    </g>
+    """
+}
+
+pub fn polygons_path(polygons: [Polygon]) -> Text {
+  polygons.map(polygon => "M{polygon.corners.map(coordinates).join("L")}Z").join("")
+}
+
+fn segments_path(segments: [Segment]) -> Text {
+  segments.map(segment => "M{coordinates(segment.from)}L{coordinates(segment.to)}").join("")
+}
