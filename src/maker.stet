@@ -73,7 +73,7 @@ fn let_cat_walk(edit rng: Rng, pile: Pile) -> Puzzle? {
   for _ in 0..tries_for_each_event {
     target = top.center + heading(2.0 * pi * rng.float()) * (top.width / 2.0)
     prints = walk(edit rng, pile.spill, target) else continue
-    if Puzzle.of(Pile { ..pile, prints }) is some(puzzle) { return puzzle }
+    if Puzzle.of(Pile { ..copy pile, prints }) is some(puzzle) { return puzzle }
   }
 
   none
@@ -87,7 +87,7 @@ fn drop_sheet(edit rng: Rng, pile: Pile, blank: Sheet) -> Puzzle? {
     center = point(desk_width * rng.float(), desk_height * rng.float())
     sheet = Sheet { ..blank, center, angle: pi * (rng.float() - 0.5) }
     if not lands_well(pile, sheet) { continue }
-    puzzle = Puzzle.of(Pile { ..pile, sheets: pile.sheets + [sheet] }) else continue
+    puzzle = Puzzle.of(Pile { ..copy pile, sheets: copy pile.sheets + [sheet] }) else continue
 
     bare = total_area(uncovered([sheet.outline()], outlines))
     if bare > most_bare {

@@ -1,0 +1,88 @@
+// The page that asks for the order and the moment of the walk.
+import markup
+import ./geometry { point }
+import ./layout { centered, document, draw_cat, line, margin, page_width, placed }
+import ./picture { draw_desk, draw_view, ink, number }
+import ./pile { Pile, Print, Sheet, desk_width }
+import ./puzzle { Puzzle }
+import ./view { View }
+
+pub fn page(puzzle: Puzzle, seed: u64) -> Text {
+  count = puzzle.pile.sheets.size
+  story = "What a mess! These {count} sheets fell on the desk, one after another. Partway through,"
+  body: Html = """
+    {line(point(margin, 29.0), 3.9, story)}
+    {line(point(margin, 34.5), 3.9, "Smudge the cat spilled the ink and walked over whatever was on top.")}
+    <g id="pile">{placed(point(margin, 41.0), 1.0, draw_desk(puzzle.pile, puzzle.labels))}</g>
+    {draw_cat(point(176.0, 39.0), 1.0)}
+    {Hint.all.map(draw_hint)}
+    <g font-weight="bold">
+    {centered(point(page_width / 2.0, 249.0), 5.2, "In what order did the sheets fall? And when did Smudge walk?")}
+    </g>
+    {centered(point(page_width / 2.0, 255.5), 3.9, "Write the letters in order, and draw a paw in the box for Smudge’s turn.")}
+    {answer_boxes(puzzle.answer.size)}
+    """
+  document("Papers on the Desk", body, seed, count)
+}
+
+table Hint    | seen: Str               | meaning: Str {
+  overlap     | "A sheet on top?"       | "It fell later."
+  print_on    | "A print on a sheet?"   | "The sheet came first."
+  print_under | "A sheet over a print?" | "Smudge came first."
+}
+
+// A tiny pile that shows the hint, in a frame of 28 by 26.
+fn Hint.example(self) -> Pile {
+  lower = Sheet {
+    letter: 'A',
+    pattern: :dots,
+    center: point(11.5, 12.0),
+    width: 15.0,
+    height: 17.0,
+    angle: -0.2,
+  }
+
+  upper = Sheet {
+    letter: 'B',
+    pattern: :waves,
+    center: point(17.0, 14.5),
+    width: 12.0,
+    height: 15.0,
+    angle: 0.4,
+  }
+
+  pile = Pile { sheets: [lower, upper], cat_turn: 1, spill: point(0.0, 0.0), prints: [] }
+  prints: List<Print> = [Print { center: point(11.0, 12.0), angle: -1.3 }]
+  match self {
+    :overlap => pile
+    :print_on => Pile { ..pile, sheets: [lower], prints }
+    :print_under => Pile { ..pile, sheets: [upper], cat_turn: 0, prints }
+  }
+}
+
+fn draw_hint(hint: Hint) -> Html {
+  example: Html = """
+    <rect width="28" height="26" rx="2" fill="#ead3ab"/>
+    {draw_view(View(hint.example()))}
+    """
+  corner = point(margin + 63.0 * F64(Int(hint)), 216.5)
+  """
+    {placed(corner, 0.8, example)}
+    <g font-weight="bold">{line(corner + point(24.5, 9.0), 3.4, hint.seen)}</g>
+    {line(corner + point(24.5, 14.0), 3.4, hint.meaning)}
+    """
+}
+
+fn answer_boxes(count: Size) -> List<Html> {
+  pitch = min(19.0, desk_width / F64(count))
+  side = number(pitch - 2.0)
+  List.filled_by(count, turn => {
+    caption = if turn == 0 { "first" } else if turn == count - 1 { "last" } else { "{turn + 1}" }
+    box: Html = """
+      <rect class="box" x="{number(1.0 - pitch / 2.0)}" width="{side}" height="{side}" rx="2"
+        fill="#fff" stroke="{ink}" stroke-width=".5"/>
+      {centered(point(0.0, pitch + 2.5), 3.4, caption)}
+      """
+    placed(point(page_width / 2.0 + pitch * (F64(turn) - F64(count - 1) / 2.0), 260.5), 1.0, box)
+  })
+}
