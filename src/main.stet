@@ -1,6 +1,8 @@
 import cli
 import io
+import ./key
 import ./maker { SheetCount }
+import ./puzzle { Puzzle }
 import ./question
 
 // Makes a puzzle about overlapping sheets and a cat's inky trail, as an A4 page in SVG.
@@ -8,9 +10,30 @@ data Options {
   seed: u64?,              // which puzzle to make (a random one if left out)
   sheets: SheetCount = 7,  // how many sheets fall
   out: cli.File?,          // save the puzzle here instead of printing it
+  key: cli.File?,          // save the answer key here
 }
 
 Options is cli.Cli { sheets as "-n --sheets", out as "-o --out" }
+
+type KeyOverPuzzle {}
+
+KeyOverPuzzle is Shown {
+  fn text(self) -> LogLine {
+    "the key wasn't saved, since --key and --out name the same file"
+  }
+}
+
+fn write_pages(puzzle: Puzzle, seed: u64, options: Options) {
+  io.save_or_print(options.out?.path(), add => add(question.page(puzzle, seed)))
+  key_file = options.key else return
+
+  // Two names can only be found to be the same file once it exists.
+  if options.out is some(out) and io.is_same_file(out.path(), key_file.path()) {
+    fail KeyOverPuzzle {}
+  }
+
+  io.save_or_print(key_file.path(), add => add(key.page(puzzle, seed)))
+}
 
 fn main() -> u8 {
   options = cli.read<Options>("papers") catch e { return cli.report(e) }
@@ -20,9 +43,7 @@ fn main() -> u8 {
   puzzle = maker.make(seed, options.sheets)
     else return io.report(1, "papers: found no fair pile for seed {seed}, so try another")
 
-  io.save_or_print(options.out?.path(), add => add(question.page(puzzle, seed))) catch e {
-    return io.report(1, "papers: {e}")
-  }
+  write_pages(puzzle, seed, options) catch e { return io.report(1, "papers: {e}") }
 
   0
 }

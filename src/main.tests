@@ -33,3 +33,16 @@ test "says when it can't save" with scenarios {
       == CommandResult { exit_code: 1, stderr: "papers: \"gone/p.svg\": no such file or folder\n" }
   })
 }
+
+test "saves the key beside the puzzle, and never over it" with scenarios {
+  with_tool(() => {
+    expect run_command("--seed 1 -n 3 -o p.svg --key k.svg") == CommandResult {}
+    expect read_file("k.svg")?.count("class=\"stage\"") == 4
+    expect run_command("--seed 1 -n 3 -o same.svg --key ./same.svg") == CommandResult {
+      exit_code: 1,
+      stderr: "papers: the key wasn't saved, since --key and --out name the same file\n",
+    }
+
+    expect read_file("same.svg") == read_file("p.svg")
+  })
+}

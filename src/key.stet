@@ -1,0 +1,151 @@
+// The page that rebuilds the pile in stages, and rings the clue that gives each step away.
+import markup
+import ./evidence { Clue, clear_radius }
+import ./geometry { Point, distance, heading, point }
+import ./labels { Label }
+import ./layout { centered, document, draw_cat, line, margin, page_width, placed }
+import ./order { clue_between }
+import ./picture { draw_desk, draw_label, polygons_path }
+import ./pile { Event, desk, desk_height, desk_width }
+import ./puzzle { Puzzle }
+
+const highlight = "#c8102e"
+
+const stages_top = 140.0
+const stages_height = 146.0
+const caption_height = 9.0
+const gutter = 4.0
+
+pub fn page(puzzle: Puzzle, seed: u64) -> Text {
+  steps = reasons(puzzle)
+  ringed: Html = "{draw_desk(puzzle.pile, puzzle.labels)}{draw_rings(puzzle, steps)}"
+  body: Html = """
+    <g id="answer" font-weight="bold">{line(point(margin, 30.0), 5.5, answer_line(puzzle))}</g>
+    {placed(point(margin, 36.0), 0.57, ringed)}
+    {draw_cat(point(181.0, 28.0), 0.7)}
+    {list_reasons(steps)}
+    {draw_stages(puzzle)}
+    """
+  document("How the mess was made", body, seed, puzzle.pile.sheets.size)
+}
+
+fn name(event: Event) -> Text {
+  match event {
+    :sheet(letter) => "{letter}"
+    :cat => "Smudge"
+  }
+}
+
+fn answer_line(puzzle: Puzzle) -> Text { puzzle.answer.map(name).join(", ") }
+
+// Returns the clue that joins each event to the next.
+fn reasons(puzzle: Puzzle) -> List<Clue> {
+  claim result.size == max(puzzle.answer.size - 1, 0)
+  claim every i, clue in result {
+    clue.earlier == puzzle.answer[i] and clue.later == puzzle.answer[i + 1]
+  }
+
+  var steps = List<Clue>()
+  for turn in 1..puzzle.answer.size {
+    clue = clue_between(puzzle.clues, puzzle.answer[turn - 1], puzzle.answer[turn])
+    steps.push(clue else panic("a puzzle's answer is a chain"))
+  }
+
+  steps
+}
+
+fn explain(clue: Clue) -> Text {
+  (earlier, later) = (name(clue.earlier), name(clue.later))
+  match clue.sign {
+    :corner => "{later} has a corner on top of {earlier}."
+    :crossing => "{later} lies across the edge of {earlier}."
+    :print_on => "{later} left a print on {earlier}."
+    :print_under => "{later} hides part of a print."
+  }
+}
+
+// The lines, the rings and the stages share their numbers.
+fn list_reasons(steps: [Clue]) -> List<Html> {
+  var sentences: List<Text> = ["{name(steps[0].earlier)} fell on the bare desk."]
+  sentences += steps.map(explain)
+  pitch = min(10.0, 97.0 / F64(sentences.size))
+  List.filled_by(sentences.size, i => {
+    at = point(127.0, 40.0 + pitch * F64(i))
+    row: Html = "{placed(at, 0.7, badge(i + 1))}{line(at + point(5.5, 1.4), 4.0, sentences[i])}"
+    row
+  })
+}
+
+fn badge(step: Int) -> Html {
+  """
+    <circle r="4.2" fill="{highlight}" stroke="#fff" stroke-width=".5"/>
+    <g fill="#fff" font-weight="bold">{centered(point(0.0, 1.9), 5.4, "{step}")}</g>
+    """
+}
+
+fn draw_rings(puzzle: Puzzle, steps: [Clue]) -> List<Html> {
+  radius = clear_radius + 1.0
+  ring: Html = """
+    <circle r="{radius}" fill="none" stroke="#fff" stroke-width="2"/>
+    <circle r="{radius}" fill="none" stroke="{highlight}" stroke-width="1"/>
+    """
+  var drawings = steps.map(clue => placed(clue.at, 1.0, ring))
+
+  // Each number goes on the side of its ring that's furthest from anything else.
+  var taken = puzzle.labels.map(label => label.at) + steps.map(clue => clue.at)
+  for i, clue in steps {
+    others = taken.filter(spot => spot != clue.at)
+    around =
+      List.filled_by(12, hour => clue.at + heading(F64(hour * 30).to_radians()) * (radius + 3.5))
+    on_desk = around.filter(spot => desk().distance_to(spot) < -3.0)
+    best = on_desk.max_by(spot => elbow_room(spot, others)) else panic("every clue is on the desk")
+    drawings.push(placed(best, 1.0, badge(i + 2)))
+    taken.push(best)
+  }
+
+  drawings
+}
+
+fn elbow_room(spot: Point, others: [Point]) -> F64 {
+  others.map(other => distance(spot, other)).min() else F64.infinity()
+}
+
+fn draw_stages(puzzle: Puzzle) -> List<Html> {
+  count = puzzle.answer.size
+  columns = if count <= 4 { 2 } else if count <= 9 { 3 } else if count <= 12 { 4 } else { 5 }
+  rows = count.ceil_div(columns)
+  scale = min(
+    ((desk_width + gutter) / F64(columns) - gutter) / desk_width,
+    (stages_height / F64(rows) - caption_height) / desk_height,
+  )
+  size = point(desk_width, desk_height) * scale
+  pitch = size + point(gutter, caption_height)
+  first = point((page_width + gutter - pitch.x * F64(columns)) / 2.0, stages_top)
+
+  var panels = List<Html>()
+  for turn, event in puzzle.answer {
+    corner = first + pitch * point(F64(turn % columns), F64(turn / columns))
+    verb = if event is :cat { "walks" } else { "falls" }
+    caption =
+      centered(corner + point(size.x / 2.0, size.y + 4.8), 3.6, "{turn + 1}. {name(event)} {verb}")
+    panels.push(
+      "<g class=\"stage\">{placed(corner, scale, draw_stage(puzzle, turn))}{caption}</g>\n"
+    )
+  }
+
+  panels
+}
+
+// Draws the desk just after one event. A sheet that has just fallen gets a bold line and label.
+fn draw_stage(puzzle: Puzzle, turn: Size) -> Html {
+  stage = puzzle.pile.stage(turn + 1)
+  fallen = stage.sheets.size
+  if puzzle.answer[turn] is :cat { return draw_desk(stage, puzzle.labels[..fallen]) }
+
+  newest = stage.sheets[fallen - 1]
+  """
+    {draw_desk(stage, puzzle.labels[..fallen - 1])}
+    <path fill="none" stroke="{highlight}" stroke-width="2" d="{polygons_path([newest.outline()])}"/>
+    {placed(newest.center, 2.8, draw_label(Label { letter: newest.letter, at: point(0.0, 0.0) }))}
+    """
+}
