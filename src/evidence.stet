@@ -2,9 +2,9 @@
 //
 // Two sheets that merely meet along a line aren't a clue, since that line could be the edge of
 // either. The reader has to see a corner, or one edge running on where another one stops.
-import ./geometry { Point, Segment, distance, total_area }
+import ./geometry { Point, Segment, distance, oval, total_area }
 import ./labels { Label, label_radius }
-import ./pile { Event, Sheet, print_radius }
+import ./pile { Event, Sheet, desk, print_radius }
 import ./view { PrintView, SheetView, View }
 
 // Nothing else may be this close to the spot where an overlap shows.
@@ -14,6 +14,10 @@ pub const clear_radius = 6.0
 // sheets lay side by side.
 const min_crossing_degrees = 30.0
 const max_crossing_degrees = 80.0
+
+// To know a sheet by its pattern, the reader needs this much of it near the clue.
+const min_patch_area = 90.0
+const patch_radius = 12.0
 
 // Any part of a print that a clue depends on is at least this share of a whole print.
 const min_ink_share = 1.0 / 3.0
@@ -69,7 +73,7 @@ fn bold_crossing(a: Segment, b: Segment) -> Point? {
   if is_slanted and runs_past { spot } else { none }
 }
 
-// Whether no label, print or third sheet gets in the way of two layers around a spot.
+// Whether two layers can be made out around a spot, with no label, print or third sheet in the way.
 fn is_in_plain_sight(view: View, labels: [Label], lower: Size, upper: Size, spot: Point) -> Bool {
   for layer in lower + 1..view.sheets.size {
     if layer != upper and intrudes(view.sheets[layer], spot) { return false }
@@ -77,6 +81,12 @@ fn is_in_plain_sight(view: View, labels: [Label], lower: Size, upper: Size, spot
 
   labels.all(label => distance(label.at, spot) >= clear_radius + label_radius)
     and view.prints.all(shown => distance(shown.print.center, spot) >= clear_radius + print_radius)
+    and is_recognizable(view.sheets[lower], spot)
+    and is_recognizable(view.sheets[upper], spot)
+}
+
+fn is_recognizable(paper: SheetView, spot: Point) -> Bool {
+  paper.area_shown_of([oval(spot, 2.0 * patch_radius, 2.0 * patch_radius)]) >= min_patch_area
 }
 
 fn intrudes(other: SheetView, spot: Point) -> Bool {
@@ -87,6 +97,7 @@ fn intrudes(other: SheetView, spot: Point) -> Bool {
 fn ink_clue(paper: SheetView, ink: PrintView) -> Clue? {
   at = ink.print.center
   if paper.sheet.outline().distance_to(at) > print_radius { return none }
+  if desk().distance_to(at) > -print_radius or not is_recognizable(paper, at) { return none }
 
   pads = ink.print.pads()
   noticeable = min_ink_share * total_area(pads)

@@ -62,3 +62,14 @@ test "a print says nothing of a sheet that it can't be seen to touch" {
   expect seen(with_print([base, square('B', 50.0, 50.0, 44.0)], 2, 50.0, 50.0)) == "B<cat print_on"
   expect seen(with_print([base, square('B', 50.5, 50.0)], 0, 31.5, 50.0)) == ""
 }
+
+test "a corner doesn't count if too little of its sheet shows there to know it by" {
+  // C leaves a triangle of B showing, which is 7 mm from base to tip at first, and then 14 mm.
+  expect not seen(without_cat([base, offset, square('C', 79.0, 79.0, degrees: 45.0)]))
+    .contains("A<B")
+  expect seen(without_cat([base, offset, square('C', 84.0, 84.0, degrees: 45.0)])).contains("A<B")
+}
+
+test "a print that runs off the desk doesn't count" {
+  expect seen(with_print([square('A', 23.0, 50.0)], 1, 3.5, 50.0)) == ""
+}
