@@ -2,7 +2,7 @@
 import math { pi }
 import random { Rng }
 import ./geometry { heading, point, total_area }
-import ./pile { Pattern, Pile, Sheet, desk, desk_height, desk_width }
+import ./pile { Pattern, Pile, Sheet, desk, desk_height, desk_width, print_radius }
 import ./puzzle { Puzzle }
 import ./trail { choose_spill, spill_radius, walk }
 import ./view { uncovered }
@@ -23,6 +23,9 @@ const choices_for_each_sheet = 3
 
 // Overlapping sheets are turned at least this far from each other, so their edges stay distinct.
 const min_tilt_degrees = 9.0
+
+// With fewer whole prints left showing, the trail no longer looks like a walk.
+const min_whole_prints = 5
 
 // Returns none if every pile reaches a dead end.
 pub fn make(seed: u64, count: SheetCount) -> Puzzle? {
@@ -110,12 +113,24 @@ fn lands_well(pile: Pile, sheet: Sheet) -> Bool {
 
   previous = pile.sheets.last() else return true
 
+  if pile.sheets.size >= pile.cat_turn and buries_trail(pile, sheet) { return false }
+
   // The sheets on either side of the walk stay apart, so that only the trail can order them.
   if pile.sheets.size == pile.cat_turn {
     not overlaps(sheet, previous)
   } else {
     overlaps(sheet, previous)
   }
+}
+
+fn buries_trail(pile: Pile, sheet: Sheet) -> Bool {
+  covers = (pile.sheets[pile.cat_turn..] + [sheet]).map(later => later.outline())
+  whole = pile.prints.count(print => {
+    desk().distance_to(print.center) < -print_radius
+      and covers.all(cover => cover.distance_to(print.center) > print_radius)
+  })
+
+  whole < min_whole_prints
 }
 
 fn overlaps(a: Sheet, b: Sheet) -> Bool { a.outline().inside(b.outline()) is not none }

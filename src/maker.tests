@@ -29,3 +29,8 @@ test "the letters don't simply run from A to C" (seed: u32) {
   var rng = random.new(seed)
   expect shuffled_letters(edit rng, 3) != ['A', 'B', 'C']
 }
+
+test "enough of the trail stays whole to look like a walk" {
+  prints = made(each(1, 2, 3), 7).view.prints
+  expect prints.count(shown => shown.pieces == shown.print.pads()) >= 5
+}
