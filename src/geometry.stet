@@ -114,8 +114,14 @@ pub fn Polygon.distance_to(self, spot: Point) -> F64 {
   if @contains(spot) { -nearest } else { nearest }
 }
 
+fn Polygon.is_left_of(self, line: Segment) -> Bool {
+  @corners.all(corner => line.side(corner) <= 0.0)
+}
+
 fn Polygon.right_of(self, line: Segment) -> Polygon? {
-  if @corners.all(corner => line.side(corner) <= 0.0) { return none }
+  if @is_left_of(line) { return none }
+  if @is_left_of(line.reversed()) { return self }
+
   var corners = List<Point>()
   for edge in @edges() {
     if line.side(edge.from) >= 0.0 { corners.push(edge.from) }
@@ -128,7 +134,20 @@ fn Polygon.right_of(self, line: Segment) -> Polygon? {
   if kept.area() > negligible { kept } else { none }
 }
 
+fn Polygon.is_beyond_an_edge_of(self, other: Polygon) -> Bool {
+  for i in 0..other.corners.size {
+    if @is_left_of(other.edge(i)) { return true }
+  }
+
+  false
+}
+
+pub fn Polygon.overlaps(self, other: Polygon) -> Bool {
+  not @is_beyond_an_edge_of(other) and not other.is_beyond_an_edge_of(self)
+}
+
 pub fn Polygon.inside(self, window: Polygon) -> Polygon? {
+  if not @overlaps(window) { return none }
   var rest = self
   for edge in window.edges() { rest = try rest.right_of(edge) }
   rest

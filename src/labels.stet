@@ -25,11 +25,13 @@ pub fn place_labels(view: View) -> List<Label>? {
 fn roomiest_spot(view: View, layer: Size) -> Point? {
   sheet = view.sheets[layer].sheet
   outline = sheet.outline()
-  covers = view.sheets[layer + 1..].map(later => later.sheet.outline())
+  covers = view.sheets[layer + 1..]
+    .map(later => later.sheet.outline())
+    .filter(cover => cover.overlaps(outline))
   var best: Point? = none, most_room = room_needed
   for spot in grid_on(sheet) {
+    if not view.sheets[layer].shows_at(spot) { continue }
     var room = -outline.distance_to(spot)
-    if room <= most_room or not view.sheets[layer].shows_at(spot) { continue }
     for cover in covers { room = min(room, cover.distance_to(spot)) }
 
     // Even a print's hidden part is avoided, or the label might seem to be what hides it.

@@ -133,7 +133,7 @@ fn buries_trail(pile: Pile, sheet: Sheet) -> Bool {
   whole < min_whole_prints
 }
 
-fn overlaps(a: Sheet, b: Sheet) -> Bool { a.outline().inside(b.outline()) is not none }
+fn overlaps(a: Sheet, b: Sheet) -> Bool { a.outline().overlaps(b.outline()) }
 
 fn is_aligned(a: Sheet, b: Sheet) -> Bool {
   quarter_turns = (a.angle - b.angle).to_degrees() / 90.0
