@@ -1,0 +1,144 @@
+#!/usr/bin/env python3
+"""Solves the built program's puzzles from their SVG alone, and compares the answers with the keys.
+
+This shares no code with the program. Like a reader, it only asks what shows at a spot.
+"""
+import cmath
+import functools
+import math
+import os
+import re
+import subprocess
+import xml.etree.ElementTree as xml
+
+CAT = "Smudge"
+DEGREES = range(0, 360, 3)
+
+
+def numbers(text):
+    return [float(number) for number in re.findall(r"-?[\d.]+", text)]
+
+
+def polar(radius, degrees):
+    return cmath.rect(radius, math.radians(degrees))
+
+
+def polygons(path):
+    turn = polar(1, numbers(path.get("transform", "0"))[0])
+    pieces = path.get("d").split("M")[1:]
+    return [[complex(*numbers(corner)) * turn for corner in piece.split("L")] for piece in pieces]
+
+
+def edges(polygon):
+    return [(a, b) for a, b in zip(polygon, polygon[1:] + polygon[:1]) if a != b]
+
+
+def contains(polygon, spot):
+    spanning = [(a, b) for a, b in edges(polygon) if (a.imag > spot.imag) != (b.imag > spot.imag)]
+    crossings = [a + (b - a) * (spot - a).imag / (b - a).imag for a, b in spanning]
+    return sum(crossing.real > spot.real for crossing in crossings) % 2 == 1
+
+
+class Page:
+    def __init__(self, file):
+        pile = xml.parse(file).find(".//*[@id='pile']")
+        self.papers = {p.get("fill"): polygons(p) for p in pile.findall(".//*[@class='paper']")}
+        self.ink = polygons(pile.find(".//*[@class='prints']"))
+        self.labels = {
+            label[1].text: complex(*numbers(label.get("transform")))
+            for label in pile.findall(".//*[@class='label']")
+        }
+
+    def pattern_at(self, spot):
+        for pattern, pieces in self.papers.items():
+            if any(contains(piece, spot) for piece in pieces):
+                return pattern
+        return None
+
+    def is_inky(self, spot):
+        return any(abs(piece[0] - spot) < 7 and contains(piece, spot) for piece in self.ink)
+
+
+def read_labels(page):
+    """Returns each pattern's letter. A label has to be ringed by clean paper of one pattern."""
+    letters = {}
+    for letter, center in page.labels.items():
+        spots = [center + polar(radius, angle) for radius in (2, 4.5, 6.9) for angle in DEGREES]
+        [pattern] = {page.pattern_at(spot) for spot in spots}
+        assert not any(map(page.is_inky, spots)), f"ink touches label {letter}"
+        letters[pattern] = letter
+    assert letters.keys() == page.papers.keys()
+    return letters
+
+
+def wedges(page, center):
+    """Returns the angle of each pattern that fans out from a spot, unbroken for nearly 6 mm."""
+    rings = [[page.pattern_at(center + polar(r, angle)) for angle in DEGREES] for r in (1, 3, 5.9)]
+    return {
+        pattern: rings[0].count(pattern) * DEGREES.step
+        for pattern in set(rings[0]) - {None}
+        # A ray along either side of a wedge may stray across it, since the file rounds its numbers.
+        if sum(0 < ray.count(pattern) < len(rings) for ray in zip(*rings)) <= 2
+    }
+
+
+def overlap_clues(page):
+    corners = {corner for pieces in page.papers.values() for piece in pieces for corner in piece}
+    for corner in corners:
+        if any(abs(corner - label) < 10.4 for label in page.labels.values()):
+            continue
+        if any(abs(corner - spot) < 5.9 for piece in page.ink for spot in piece):
+            continue
+        fan = wedges(page, corner)
+        for upper, top in fan.items():
+            for lower, bottom in fan.items():
+                is_corner = abs(top - 90) <= 3 and abs(bottom - 270) <= 3
+                is_crossing = abs(top - 180) <= 3 and 6 <= abs(bottom - 90) <= 63
+                if is_corner or is_crossing:
+                    yield lower, upper
+
+
+def ink_clues(page):
+    inked = {pattern: 0 for pattern in [None, *page.papers]}
+    cut = dict(inked)
+    grid = [complex(x + 0.3, y + 0.4) / 2 for x in range(-14, 14) for y in range(-14, 14)]
+    for piece in page.ink:
+        for offset in grid:
+            if contains(piece, piece[0] + offset):
+                inked[page.pattern_at(piece[0] + offset)] += 0.25
+        for a, b in edges(piece):
+            middle, inward = (a + b) / 2, 0.02j * (b - a) / abs(b - a)
+            beyond = page.pattern_at(middle - inward)
+            if beyond != page.pattern_at(middle + inward) and not page.is_inky(middle - inward):
+                cut[beyond] += abs(b - a)
+    yield from ((pattern, CAT) for pattern in page.papers if inked[pattern] >= 15)
+    yield from ((CAT, pattern) for pattern in page.papers if cut[pattern] >= 3.9)
+
+
+def solutions(page):
+    names = {CAT: CAT, **read_labels(page)}
+    clues = {(names[a], names[b]) for a, b in [*overlap_clues(page), *ink_clues(page)]}
+
+    @functools.cache
+    def orders(left):
+        if not left:
+            return [[]]
+        ready = [event for event in left if not any((other, event) in clues for other in left)]
+        return [[event] + rest for event in ready for rest in orders(left - {event})]
+
+    return orders(frozenset(names.values()))
+
+
+def check(seed, sheets):
+    options = f"--seed {seed} --sheets {sheets} --out puzzle.svg --key key.svg"
+    subprocess.run([os.environ["PROGRAM"], *options.split()], check=True)
+    answer = xml.parse("key.svg").find(".//*[@id='answer']")[0].text.split(", ")
+    assert len(answer) == sheets + 1 and CAT in answer[1:-1], (options, answer)
+    found = solutions(Page("puzzle.svg"))
+    assert found == [answer], (options, answer, found[:3])
+
+
+if __name__ == "__main__":
+    for sheets in range(3, 13):
+        check(0, sheets)
+    check(2**64 - 1, 12)
