@@ -7,6 +7,9 @@ import ./labels { Label, label_radius }
 import ./pile { Event, Sheet, desk, print_radius }
 import ./view { PrintView, SheetView, View }
 
+// Sheets that share less than this, in square millimeters, only seem to touch.
+const min_overlap_area = 80.0
+
 // Nothing else may be this close to the spot where an overlap shows.
 pub const clear_radius = 6.0
 
@@ -51,6 +54,9 @@ pub fn gather(view: View, labels: [Label]) -> List<Clue> {
 fn overlap_signs(lower: Sheet, upper: Sheet) -> List<Clue> {
   (earlier, later) = (Event.sheet(lower.letter), Event.sheet(upper.letter))
   (below, above) = (lower.outline(), upper.outline())
+  overlap = below.inside(above) else return []
+  if overlap.area() < min_overlap_area { return [] }
+
   deep_corners = above.corners.filter(corner => below.distance_to(corner) <= -clear_radius)
   var clues = deep_corners.map(at => Clue { earlier, later, sign: :corner, at })
   for top in above.edges() {

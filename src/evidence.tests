@@ -21,10 +21,14 @@ test "a corner well inside a sheet counts, and one that barely laps doesn't" {
 }
 
 test "edges count where they cross at a slant, well away from their corners" {
-  expect seen(without_cat([base, square('B', 93.0, 50.0, degrees: 45.0)]))
-    == "A<B crossing, A<B crossing"
+  expect seen(without_cat([base, square('B', 88.0, 50.0, degrees: 45.0)]))
+    == "A<B corner, A<B crossing, A<B crossing"
   expect seen(without_cat([base, square('B', 96.0, 50.0, degrees: 45.0)])) == ""
   expect seen(without_cat([base, square('B', 50.0, 50.0, degrees: 10.0)])) == ""
+}
+
+test "the very tip of a sheet doesn't count, though its edges cross cleanly" {
+  expect seen(without_cat([base, square('B', 93.0, 50.0, degrees: 45.0)])) == ""
 }
 
 test "an overlap doesn't count when it's buried, or crowded by a third sheet" {
