@@ -14,3 +14,23 @@
    uppermost when the cat walked.
 5. The cat walks partway through, with at least one sheet before it and one after.
 6. The same seed and number of sheets always give the same puzzle and key.
+
+## Other rules
+Sizes are on the A4 page.
+- An overlap counts if it's at least 80 mm², and shows a corner of the upper sheet, or edges that
+  cross at 30° to 80°. No label, ink, other corner or higher third sheet is within 6 mm of that spot.
+- A print counts as on a sheet if a third of it shows there.
+- A print counts as under a sheet if that sheet alone hides between a third and two thirds of it, and
+  its edge cuts through 4 mm of ink.
+- A print that runs off the desk, a gap in the trail and a shadow never count.
+- Each sheet in a clue shows at least 90 mm² within 12 mm of it, so that its pattern can be known.
+- A label is 9 mm across, with 2.5 mm of its sheet showing all around it.
+- Every sheet lies wholly on the desk, clear of the ink bottle, and has its own pattern and color.
+- Sheets that overlap are turned at least 9° from each other.
+- At least a third of the sheets, rounded down, fall on each side of the walk.
+- The sheets just before and just after the walk don't overlap, so the trail is always needed.
+- At least five prints show whole.
+- The letters are shuffled, and never run A, B, C or spell one of a few rude words.
+- The puzzle's file lists the sheets alphabetically, and holds nothing that's buried.
+- Existing files are replaced. If `--key` names the same file as `--out`, the puzzle is kept there
+  and the command fails.
