@@ -18,7 +18,7 @@
 ## Other rules
 Sizes are on the A4 page.
 - An overlap counts if it's at least 80 mm², and shows a corner of the upper sheet, or edges that
-  cross at 30° to 80°. No label, ink, other corner or higher third sheet is within 6 mm of that spot.
+  cross at 30° to 80°. No label, ink or higher third sheet is within 6 mm of that spot.
 - A print counts as on a sheet if a third of it shows there.
 - A print counts as under a sheet if that sheet alone hides between a third and two thirds of it, and
   its edge cuts through 4 mm of ink.
