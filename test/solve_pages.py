@@ -55,6 +55,16 @@ class Page:
                 return pattern
         return None
 
+    def pattern_around(self, spot):
+        """Bridges the cracks, about 0.001 mm wide, that rounding leaves between a sheet's pieces."""
+        if pattern := self.pattern_at(spot):
+            return pattern
+        for step in (0.002, 0.002j):
+            pattern = self.pattern_at(spot + step)
+            if pattern and pattern == self.pattern_at(spot - step):
+                return pattern
+        return None
+
     def is_inky(self, spot):
         return any(abs(piece[0] - spot) < 7 and contains(piece, spot) for piece in self.ink)
 
@@ -64,7 +74,7 @@ def read_labels(page):
     letters = {}
     for letter, center in page.labels.items():
         spots = [center + polar(radius, angle) for radius in (2, 4.5, 6.9) for angle in DEGREES]
-        [pattern] = {page.pattern_at(spot) for spot in spots}
+        [pattern] = {page.pattern_around(spot) for spot in spots}
         assert not any(map(page.is_inky, spots)), f"ink touches label {letter}"
         letters[pattern] = letter
     assert letters.keys() == page.papers.keys()
@@ -142,3 +152,4 @@ if __name__ == "__main__":
     for sheets in range(3, 13):
         check(0, sheets)
     check(2**64 - 1, 12)
+    check(44, 9)  # A probe under label C falls in a crack.
