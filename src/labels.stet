@@ -13,6 +13,9 @@ pub data Label { letter: Char, at: Point }
 // Returns a label for each sheet of the view, or none if some sheet shows too little to carry one.
 pub fn place_labels(view: View) -> List<Label>? {
   claim if result is some(labels) { labels.size == view.sheets.size }
+  claim if result is some(labels) {
+    every layer, label in labels { label.letter == view.sheets[layer].sheet.letter }
+  }
 
   var labels = List<Label>()
   for layer, shown in view.sheets {

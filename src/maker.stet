@@ -27,8 +27,18 @@ const min_tilt_degrees = 9.0
 // With fewer whole prints left showing, the trail no longer looks like a walk.
 const min_whole_prints = 5
 
+// There are `count` sheets, lettered from A on, and no two share a letter or a pattern.
+spec fn has_own_looks(sheets: [Sheet], count: Int) -> Bool {
+  sheets.size == count
+    and sheets.all(sheet => 0 <= Int(sheet.letter) - Int('A') < count)
+    and sheets.all_distinct(sheet => sheet.letter)
+    and sheets.all_distinct(sheet => sheet.pattern)
+}
+
 // Returns none if every pile reaches a dead end.
 pub fn make(seed: u64, count: SheetCount) -> Puzzle? {
+  claim if result is some(puzzle) { has_own_looks(puzzle.pile.sheets, count) }
+
   var rng = random.stream(seed, count)
 
   // The turn is chosen once, or the turns that are easy to build would come up most.
@@ -42,11 +52,18 @@ pub fn make(seed: u64, count: SheetCount) -> Puzzle? {
 }
 
 fn build(edit rng: Rng, count: SheetCount, cat_turn: Size) -> Puzzle? {
+  claim if result is some(puzzle) { has_own_looks(puzzle.pile.sheets, count) }
+
   var puzzle =
     try Puzzle.of(Pile { sheets: [], cat_turn, spill: choose_spill(edit rng), prints: [] })
   letters = shuffled_letters(edit rng, count)
   patterns = rng.sample(Pattern.all, count)
   for turn in 0..count {
+    invariant puzzle.pile.sheets.size == turn
+    invariant every i, sheet in puzzle.pile.sheets {
+      sheet.letter == letters[i] and sheet.pattern == patterns[i]
+    }
+
     if turn == cat_turn { puzzle = try let_cat_walk(edit rng, puzzle.pile) }
     blank = cut_sheet(edit rng, letters[turn], patterns[turn], count)
     puzzle = try drop_sheet(edit rng, puzzle.pile, blank)
@@ -56,6 +73,9 @@ fn build(edit rng: Rng, count: SheetCount, cat_turn: Size) -> Puzzle? {
 }
 
 fn shuffled_letters(edit rng: Rng, count: SheetCount) -> List<Char> {
+  claim result.size == count and result.all_distinct(letter => letter)
+  claim every letter in result { 0 <= Int(letter) - Int('A') < count }
+
   var letters = alphabet[..count].char_list()
   loop {
     rng.shuffle(edit letters)
@@ -72,6 +92,8 @@ fn cut_sheet(edit rng: Rng, letter: Char, pattern: Pattern, count: SheetCount) -
 }
 
 fn let_cat_walk(edit rng: Rng, pile: Pile) -> Puzzle? {
+  claim if result is some(puzzle) { identical(puzzle.pile.sheets, pile.sheets) }
+
   top = pile.sheets.last() else panic("the cat never walks first")
   for _ in 0..tries_for_each_event {
     target = top.center + heading(2.0 * pi * rng.float()) * (top.width / 2.0)
@@ -82,11 +104,23 @@ fn let_cat_walk(edit rng: Rng, pile: Pile) -> Puzzle? {
   none
 }
 
+// `after` is `pile` with one more sheet, which has the looks of `blank`.
+spec fn is_dropped_on(pile: Pile, blank: Sheet, after: Pile) -> Bool {
+  top = after.sheets.last() else return false
+  identical(after.sheets, pile.sheets + [top])
+    and top.letter == blank.letter
+    and top.pattern == blank.pattern
+}
+
 // Of a few fair drops, keeps the one that covers the most bare desk.
 fn drop_sheet(edit rng: Rng, pile: Pile, blank: Sheet) -> Puzzle? {
+  claim if result is some(puzzle) { is_dropped_on(pile, blank, puzzle.pile) }
+
   outlines = pile.sheets.map(earlier => earlier.outline())
   var best: Puzzle? = none, most_bare = -1.0, choices = 0
   for _ in 0..tries_for_each_event {
+    invariant if best is some(kept) { is_dropped_on(pile, blank, kept.pile) }
+
     center = point(desk_width * rng.float(), desk_height * rng.float())
     sheet = Sheet { ..blank, center, angle: pi * (rng.float() - 0.5) }
     if not lands_well(pile, sheet) { continue }

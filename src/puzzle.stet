@@ -14,6 +14,8 @@ pub type Puzzle {
 }
   claim is_chain(@answer, @clues)
   claim @labels.size == @view.sheets.size
+  claim @labels.size == @pile.sheets.size
+  claim every layer, label in @labels { label.letter == @pile.sheets[layer].letter }
 
 // Returns none if a sheet has no room for its label, or what shows leaves the order in doubt.
 pub fn Puzzle.of(pile: Pile) -> Puzzle? {

@@ -11,6 +11,9 @@ pub data PrintView { print: Print, pieces: List<Polygon> }
 pub data View { sheets: List<SheetView>, prints: List<PrintView> }
 
 pub fn View.new(pile: Pile) -> View {
+  claim result.sheets.size == pile.sheets.size
+  claim every layer, shown in result.sheets { identical(shown.sheet, pile.sheets[layer]) }
+
   outlines = pile.sheets.map(sheet => sheet.outline())
   var sheets = List<SheetView>(), prints = List<PrintView>()
   for layer, sheet in pile.sheets {
