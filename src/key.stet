@@ -7,7 +7,7 @@ import ./layout { centered, document, draw_cat, line, margin, page_width, placed
 import ./order { clue_between }
 import ./picture { draw_desk, draw_label, polygons_path }
 import ./pile { Event, desk, desk_height, desk_width }
-import ./puzzle { Puzzle }
+import ./puzzle { Puzzle, cat_walks_partway }
 
 const highlight = "#c8102e"
 
@@ -17,6 +17,8 @@ const caption_height = 9.0
 const gutter = 4.0
 
 pub fn page(puzzle: Puzzle, seed: u64) -> Text {
+  proved require cat_walks_partway(puzzle.answer)
+
   steps = reasons(puzzle)
   ringed: Html = "{draw_desk(puzzle.pile, puzzle.labels)}{draw_rings(puzzle, steps)}"
   body: Html = """

@@ -2,7 +2,7 @@ import cli
 import io
 import ./key
 import ./maker { SheetCount }
-import ./puzzle { Puzzle }
+import ./puzzle { Puzzle, cat_walks_partway }
 import ./question
 
 // Makes a puzzle about overlapping sheets and a cat's inky trail, as an A4 page in SVG.
@@ -24,6 +24,8 @@ KeyOverPuzzle is Shown {
 }
 
 fn write_pages(puzzle: Puzzle, seed: u64, options: Options) {
+  proved require cat_walks_partway(puzzle.answer)
+
   io.save_or_print(options.out?.path(), add => add(question.page(puzzle, seed)))
   key_file = options.key else return
 

@@ -2,8 +2,8 @@
 import math { pi }
 import random { Rng }
 import ./geometry { heading, point, total_area }
-import ./pile { Pattern, Pile, Sheet, desk, desk_height, desk_width, print_radius }
-import ./puzzle { Puzzle }
+import ./pile { Event, Pattern, Pile, Sheet, desk, desk_height, desk_width, print_radius }
+import ./puzzle { Puzzle, cat_walks_partway }
 import ./trail { choose_spill, spill_radius, walk }
 import ./view { uncovered }
 
@@ -38,6 +38,14 @@ spec fn has_own_looks(sheets: [Sheet], count: Int) -> Bool {
 // Returns none if every pile reaches a dead end.
 pub fn make(seed: u64, count: SheetCount) -> Puzzle? {
   claim if result is some(puzzle) { has_own_looks(puzzle.pile.sheets, count) }
+  claim if result is some(puzzle) { cat_walks_partway(puzzle.answer) }
+
+  // At least a third of the sheets, rounded down, fall on each side of the walk.
+  claim if result is some(puzzle) {
+    puzzle.answer.size == count + 1
+      and puzzle.answer[puzzle.pile.cat_turn] == Event.cat
+      and count / 3 <= puzzle.pile.cat_turn <= count - count / 3
+  }
 
   var rng = random.stream(seed, count)
 
@@ -53,13 +61,17 @@ pub fn make(seed: u64, count: SheetCount) -> Puzzle? {
 
 fn build(edit rng: Rng, count: SheetCount, cat_turn: Size) -> Puzzle? {
   claim if result is some(puzzle) { has_own_looks(puzzle.pile.sheets, count) }
+  claim if result is some(puzzle) {
+    puzzle.pile.cat_turn == cat_turn and puzzle.pile.prints.is_empty() == (cat_turn >= count)
+  }
 
   var puzzle =
     try Puzzle.of(Pile { sheets: [], cat_turn, spill: choose_spill(edit rng), prints: [] })
   letters = shuffled_letters(edit rng, count)
   patterns = rng.sample(Pattern.all, count)
   for turn in 0..count {
-    invariant puzzle.pile.sheets.size == turn
+    invariant puzzle.pile.sheets.size == turn and puzzle.pile.cat_turn == cat_turn
+    invariant puzzle.pile.prints.is_empty() == (cat_turn >= turn)
     invariant every i, sheet in puzzle.pile.sheets {
       sheet.letter == letters[i] and sheet.pattern == patterns[i]
     }
@@ -92,7 +104,10 @@ fn cut_sheet(edit rng: Rng, letter: Char, pattern: Pattern, count: SheetCount) -
 }
 
 fn let_cat_walk(edit rng: Rng, pile: Pile) -> Puzzle? {
-  claim if result is some(puzzle) { identical(puzzle.pile.sheets, pile.sheets) }
+  claim if result is some(puzzle) {
+    identical(puzzle.pile, Pile { ..pile, prints: puzzle.pile.prints })
+      and not puzzle.pile.prints.is_empty()
+  }
 
   top = pile.sheets.last() else panic("the cat never walks first")
   for _ in 0..tries_for_each_event {
@@ -108,6 +123,7 @@ fn let_cat_walk(edit rng: Rng, pile: Pile) -> Puzzle? {
 spec fn is_dropped_on(pile: Pile, blank: Sheet, after: Pile) -> Bool {
   top = after.sheets.last() else return false
   identical(after.sheets, pile.sheets + [top])
+    and identical(after, Pile { ..pile, sheets: after.sheets })
     and top.letter == blank.letter
     and top.pattern == blank.pattern
 }

@@ -54,7 +54,17 @@ pub type Event = sheet(Char) | cat
 // The sheets are in the order that they fell, and the cat walked after the first `cat_turn`.
 pub data Pile { sheets: List<Sheet>, cat_turn: Size, spill: Point, prints: List<Print> }
 
+// The events are the sheets from the bottom up, with the cat at its turn if it has walked.
+pub spec fn is_history(events: [Event], pile: Pile) -> Bool {
+  falls = pile.sheets.map(sheet => Event.sheet(sheet.letter))
+  if pile.prints.is_empty() { return events == falls }
+  pile.cat_turn <= falls.size
+    and events == falls[..pile.cat_turn] + [Event.cat] + falls[pile.cat_turn..]
+}
+
 pub fn Pile.events(self) -> List<Event> {
+  claim is_history(result, self)
+
   var events = @sheets.map(sheet => Event.sheet(sheet.letter))
   if not @prints.is_empty() { events.insert(@cat_turn, :cat) }
   events
@@ -62,6 +72,10 @@ pub fn Pile.events(self) -> List<Event> {
 
 // Returns the pile as it was after its first `count` events.
 pub fn Pile.stage(self, count: Size) -> Pile {
+  claim if @events() returns events {
+    if not @prints.is_empty() { is_history(events[..count], result) }
+  }
+
   if count <= @cat_turn { return Pile { ..self, sheets: @sheets[..count], prints: [] } }
 
   Pile { ..self, sheets: @sheets[..count - 1] }

@@ -2,7 +2,7 @@
 import ./evidence { Clue, gather }
 import ./labels { Label, place_labels }
 import ./order { fits, is_arrangement, is_chain, is_only_order, no_other_order_fits }
-import ./pile { Event, Pile }
+import ./pile { Event, Pile, is_history }
 import ./view { View }
 
 pub type Puzzle {
@@ -13,9 +13,17 @@ pub type Puzzle {
   pub readonly answer: List<Event>,
 }
   claim is_chain(@answer, @clues)
+  claim is_history(@answer, @pile)
   claim @labels.size == @view.sheets.size
   claim @labels.size == @pile.sheets.size
   claim every layer, label in @labels { label.letter == @pile.sheets[layer].letter }
+
+// The search also holds puzzles that are half built, and the cat may not have walked in those.
+pub spec fn cat_walks_partway(answer: [Event]) -> Bool {
+  answer.count_of(Event.cat) == 1
+    and answer[0] != Event.cat
+    and answer[answer.size - 1] != Event.cat
+}
 
 // Returns none if a sheet has no room for its label, or what shows leaves the order in doubt.
 pub fn Puzzle.of(pile: Pile) -> Puzzle? {

@@ -4,10 +4,12 @@ import ./geometry { point }
 import ./layout { centered, document, draw_cat, line, margin, page_width, placed }
 import ./picture { draw_desk, draw_view, ink, number }
 import ./pile { Pile, Print, Sheet, desk_width }
-import ./puzzle { Puzzle }
+import ./puzzle { Puzzle, cat_walks_partway }
 import ./view { View }
 
 pub fn page(puzzle: Puzzle, seed: u64) -> Text {
+  proved require cat_walks_partway(puzzle.answer)
+
   count = puzzle.pile.sheets.size
   story = "What a mess! These {count} sheets fell on the desk, one after another. Partway through,"
   body: Html = """

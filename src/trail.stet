@@ -24,6 +24,8 @@ pub fn choose_spill(edit rng: Rng) -> Point {
 
 // The cat makes for `target`, and then wanders on. Returns none if the trail is a poor one.
 pub fn walk(edit rng: Rng, spill: Point, target: Point) -> List<Print>? {
+  claim if result is some(prints) { not prints.is_empty() }
+
   var angle = bearing(target - spill) + 1.4 * (rng.float() - 0.5)
   var body = spill + heading(angle) * (spill_radius + 3.0)
   var sway = tau * rng.float(), has_arrived = false, prints = List<Print>()
