@@ -1,10 +1,35 @@
-import ./pile { Event }
+import ./pile { Print }
+import ./probe { around, clearance, covers, do_overlap, is_on_desk }
+import ./samples { square, without_cat }
 
 fn made(seed: u64, count: SheetCount) -> Puzzle { make(seed, count) else panic("no puzzle") }
 
 fn describe(sheet: Sheet) -> Text {
   measures = [sheet.center.x, sheet.center.y, sheet.width, sheet.height, sheet.angle.to_degrees()]
   "{sheet.letter} {sheet.pattern} {measures.map(measure => measure.to_fixed(2)).join(" ")}"
+}
+
+// The rules for a pile in NOTES.md, with their numbers written out and measured by the slow model.
+fn expect_fair_pile(pile: Pile) {
+  for layer, sheet in pile.sheets {
+    expect around(sheet, 1).all(is_on_desk)
+    expect clearance(sheet, pile.spill) > 13.0  // The drawing of the puddle reaches this far.
+    for lower in pile.sheets[..layer].filter(other => do_overlap(other, sheet)) {
+      // Edges 9° apart are also 81° from each other's neighbors.
+      expect (2.0 * (sheet.angle - lower.angle)).sin().abs() >= F64(18).to_radians().sin()
+    }
+  }
+
+  (before, after) = (pile.sheets[..pile.cat_turn], pile.sheets[pile.cat_turn..])
+  expect min(before.size, after.size) >= pile.sheets.size / 3
+  expect not do_overlap(before[before.size - 1], after[0])
+  expect pile.prints.count(print => shows_whole(pile, print)) >= 5
+}
+
+fn shows_whole(pile: Pile, print: Print) -> Bool {
+  rim = print.pads().flat_map(pad => pad.corners)
+  later = pile.sheets[pile.cat_turn..]
+  rim.all(spot => is_on_desk(spot) and not later.any(sheet => covers(sheet, spot)))
 }
 
 test "every size has its sheets, each with its own look, and a cat partway through" {
@@ -16,6 +41,31 @@ test "every size has its sheets, each with its own look, and a cat partway throu
   expect Set.of(sheets.map(sheet => sheet.pattern)).size == count
   expect puzzle.answer.size == count + 1
   expect puzzle.answer.find(Event.cat) is some(turn) and 0 < turn < count
+  expect_fair_pile(puzzle.pile)
+}
+
+// Larger piles take seconds each.
+type SmallCount = Int where 3 <= it <= 5
+
+test "any seed gives a fair pile" (seed: u64, count: SmallCount) {
+  set_time_limit(120s)
+  expect_fair_pile(made(seed, count).pile)
+}
+
+test "a sheet can't land over any edge of the desk, or on the bottle" {
+  bare = without_cat([])
+  expect lands_well(bare, square('A', 90.0, 80.0))
+  (x, y) = each((19.9, 80.0), (166.1, 80.0), (90.0, 19.9), (90.0, 150.1), (48.0, 24.0))
+  expect not lands_well(bare, square('A', x, y))
+}
+
+test "a sheet lands on another only if it's turned 9° from each of that one's edges" {
+  // B is the top of the pile and is well turned, so only A decides.
+  sheets = [square('A', 80.0, 80.0, degrees: 20.0), square('B', 110.0, 90.0, degrees: 65.0)]
+  pile = Pile { ..without_cat(sheets), cat_turn: 3 }
+  (square_on, way) = (20.0 + each(-180.0, -90.0, 0.0, 90.0), each(-1.0, 1.0))
+  expect lands_well(pile, square('C', 95.0, 95.0, degrees: square_on + 9.1 * way))
+  expect not lands_well(pile, square('C', 95.0, 95.0, degrees: square_on + 8.9 * way))
 }
 
 test "the sheets can't be ordered without the trail" {
@@ -48,6 +98,17 @@ test "a seed gives the pile that it always has" {
 test "the letters don't simply run from A to C" (seed: u32) {
   var rng = random.new(seed)
   expect shuffled_letters(edit rng, 3) != ['A', 'B', 'C']
+}
+
+test "the letters never run A, B, C or spell a rude word" {
+  set_time_limit(120s)
+  var rng = random.new(1)
+
+  // Unchecked, the four-letter words would each come up about 15 times.
+  for _ in 0..20_000 {
+    spelled = shuffled_letters(edit rng, 12).map(letter => "{letter}").join("")
+    expect not ["ABC", "DICK", "FAG", "FCK", "FECK"].any(run => spelled.contains(run))
+  }
 }
 
 test "enough of the trail stays whole to look like a walk" {

@@ -1,5 +1,5 @@
 // A slow model of the desk, which looks at one spot at a time and cuts no polygons.
-import ./geometry { Point }
+import ./geometry { Point, point }
 import ./pile { Pile, Sheet }
 
 pub fn covers(sheet: Sheet, spot: Point) -> Bool {
@@ -7,6 +7,40 @@ pub fn covers(sheet: Sheet, spot: Point) -> Bool {
   (cos, sin) = (sheet.angle.cos(), sheet.angle.sin())
   (x * cos + y * sin).abs() < sheet.width / 2.0 and (y * cos - x * sin).abs() < sheet.height / 2.0
 }
+
+// Returns the distance to the sheet's outline, which is negative for a spot on the sheet.
+pub fn clearance(sheet: Sheet, spot: Point) -> F64 {
+  (x, y) = (spot.x - sheet.center.x, spot.y - sheet.center.y)
+  (cos, sin) = (sheet.angle.cos(), sheet.angle.sin())
+  past_side = (x * cos + y * sin).abs() - sheet.width / 2.0
+  past_end = (y * cos - x * sin).abs() - sheet.height / 2.0
+  if past_side > 0.0 and past_end > 0.0 {
+    past_side.hypot(past_end)
+  } else {
+    max(past_side, past_end)
+  }
+}
+
+// Returns spots all the way around a sheet's outline, starting each edge at its corner.
+pub fn around(sheet: Sheet, spots_per_edge: Size) -> List<Point> {
+  (cos, sin) = (sheet.angle.cos(), sheet.angle.sin())
+  var spots = List<Point>()
+  for step in 0..spots_per_edge {
+    along = F64(step) / F64(spots_per_edge) - 0.5
+    for (across, down) in [(along, -0.5), (0.5, along), (-along, 0.5), (-0.5, -along)] {
+      (x, y) = (across * sheet.width, down * sheet.height)
+      spots.push(sheet.center + point(x * cos - y * sin, x * sin + y * cos))
+    }
+  }
+
+  spots
+}
+
+pub fn do_overlap(a: Sheet, b: Sheet) -> Bool {
+  around(a, 100).any(spot => covers(b, spot)) or around(b, 100).any(spot => covers(a, spot))
+}
+
+pub fn is_on_desk(spot: Point) -> Bool { 0.0 <= spot.x <= 186.0 and 0.0 <= spot.y <= 170.0 }
 
 // The letter is none where the desk shows.
 pub data Seen { letter: Char?, is_inky: Bool }
