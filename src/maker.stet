@@ -1,7 +1,7 @@
 // Builds a pile one event at a time, keeping only the drops after which it's still a fair puzzle.
 import math { pi }
 import random { Rng }
-import ./geometry { heading, point, total_area }
+import ./geometry { Point, heading, point, total_area }
 import ./pile { Event, Pattern, Pile, Sheet, desk, desk_height, desk_width, print_radius }
 import ./puzzle { Puzzle, cat_walks_partway }
 import ./trail { choose_spill, spill_radius, walk }
@@ -35,10 +35,33 @@ spec fn has_own_looks(sheets: [Sheet], count: Int) -> Bool {
     and sheets.all_distinct(sheet => sheet.pattern)
 }
 
+// The sheet is on the desk, clear of the bottle, and turned from each sheet that it lies on.
+// The sizes are written out, so that a slip in a constant breaks the proof.
+spec fn lies_well(sheet: Sheet, below: [Sheet], spill: Point) -> Bool {
+  not sheet.outline().corners.any(corner => desk().distance_to(corner) > 0.0)
+    and not sheet.outline().distance_to(spill) < 14.0
+    and not below.any(other => tilt_degrees(sheet, other) < 9.0 and overlaps(sheet, other))
+}
+
+spec fn all_lie_well(pile: Pile) -> Bool {
+  every layer, sheet in pile.sheets { lies_well(sheet, pile.sheets[..layer], pile.spill) }
+}
+
+// The sheets just before and just after the walk don't overlap, once both have fallen.
+spec fn needs_trail(pile: Pile) -> Bool {
+  turn = pile.cat_turn
+  if 0 < turn < pile.sheets.size {
+    not overlaps(pile.sheets[turn], pile.sheets[turn - 1])
+  } else {
+    true
+  }
+}
+
 // Returns none if every pile reaches a dead end.
 pub fn make(seed: u64, count: SheetCount) -> Puzzle? {
   claim if result is some(puzzle) { has_own_looks(puzzle.pile.sheets, count) }
   claim if result is some(puzzle) { cat_walks_partway(puzzle.answer) }
+  claim if result is some(puzzle) { all_lie_well(puzzle.pile) and needs_trail(puzzle.pile) }
 
   // At least a third of the sheets, rounded down, fall on each side of the walk.
   claim if result is some(puzzle) {
@@ -61,6 +84,7 @@ pub fn make(seed: u64, count: SheetCount) -> Puzzle? {
 
 fn build(edit rng: Rng, count: SheetCount, cat_turn: Size) -> Puzzle? {
   claim if result is some(puzzle) { has_own_looks(puzzle.pile.sheets, count) }
+  claim if result is some(puzzle) { all_lie_well(puzzle.pile) and needs_trail(puzzle.pile) }
   claim if result is some(puzzle) {
     puzzle.pile.cat_turn == cat_turn and puzzle.pile.prints.is_empty() == (cat_turn >= count)
   }
@@ -72,6 +96,7 @@ fn build(edit rng: Rng, count: SheetCount, cat_turn: Size) -> Puzzle? {
   for turn in 0..count {
     invariant puzzle.pile.sheets.size == turn and puzzle.pile.cat_turn == cat_turn
     invariant puzzle.pile.prints.is_empty() == (cat_turn >= turn)
+    invariant all_lie_well(puzzle.pile) and needs_trail(puzzle.pile)
     invariant every i, sheet in puzzle.pile.sheets {
       sheet.letter == letters[i] and sheet.pattern == patterns[i]
     }
@@ -126,6 +151,7 @@ spec fn is_dropped_on(pile: Pile, blank: Sheet, after: Pile) -> Bool {
     and identical(after, Pile { ..pile, sheets: after.sheets })
     and top.letter == blank.letter
     and top.pattern == blank.pattern
+    and lands_well(pile, top)
 }
 
 // Of a few fair drops, keeps the one that covers the most bare desk.
@@ -156,6 +182,8 @@ fn drop_sheet(edit rng: Rng, pile: Pile, blank: Sheet) -> Puzzle? {
 }
 
 fn lands_well(pile: Pile, sheet: Sheet) -> Bool {
+  claim if result { lies_well(sheet, pile.sheets, pile.spill) }
+
   outline = sheet.outline()
   if outline.corners.any(corner => desk().distance_to(corner) > -3.0) { return false }
   if outline.distance_to(pile.spill) < spill_radius { return false }
@@ -185,7 +213,10 @@ fn buries_trail(pile: Pile, sheet: Sheet) -> Bool {
 
 fn overlaps(a: Sheet, b: Sheet) -> Bool { a.outline().overlaps(b.outline()) }
 
-fn is_aligned(a: Sheet, b: Sheet) -> Bool {
+fn is_aligned(a: Sheet, b: Sheet) -> Bool { tilt_degrees(a, b) < min_tilt_degrees }
+
+// Returns the smallest angle between an edge of one sheet and an edge of the other.
+fn tilt_degrees(a: Sheet, b: Sheet) -> F64 {
   quarter_turns = (a.angle - b.angle).to_degrees() / 90.0
-  (quarter_turns - quarter_turns.round()).abs() * 90.0 < min_tilt_degrees
+  (quarter_turns - quarter_turns.round()).abs() * 90.0
 }
