@@ -1,6 +1,6 @@
 // A pile that is fair to ask about. Only this module can make one, and the pages draw nothing else.
 import ./evidence { Clue, gather }
-import ./labels { Label, place_labels }
+import ./labels { Label, has_room, place_labels }
 import ./order { fits, is_arrangement, is_chain, is_only_order, no_other_order_fits }
 import ./pile { Event, Pile, is_history }
 import ./view { View }
@@ -17,6 +17,7 @@ pub type Puzzle {
   claim @labels.size == @view.sheets.size
   claim @labels.size == @pile.sheets.size
   claim every layer, label in @labels { label.letter == @pile.sheets[layer].letter }
+  claim every layer, label in @labels { has_room(@view, layer, label.at) }
 
 // The search also holds puzzles that are half built, and the cat may not have walked in those.
 pub spec fn cat_walks_partway(answer: [Event]) -> Bool {

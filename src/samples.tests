@@ -1,5 +1,6 @@
-// Hand-made piles for the tests.
-import ./geometry { point }
+// Hand-made and random piles for the tests.
+import random
+import ./geometry { Point, point }
 import ./pile { Pile, Print, Sheet }
 
 const spill = point(16.0, 16.0)
@@ -20,4 +21,19 @@ pub fn with_print(sheets: [Sheet], cat_turn: Size, x: F64, y: F64) -> Pile {
 // A, then a print on it, and then B over the print's toes.
 pub fn sandwich() -> Pile {
   with_print([square('A', 50.0, 50.0), square('B', 80.0, 60.0)], 1, 60.0, 55.0)
+}
+
+pub fn any_spot(edit rng: random.Rng) -> Point {
+  point(40.0 + 70.0 * rng.float(), 40.0 + 70.0 * rng.float())
+}
+
+pub fn any_pile(edit rng: random.Rng) -> Pile {
+  var pile = Pile { sheets: [], cat_turn: rng.below(7), spill: point(0.0, 0.0), prints: [] }
+  for letter in "ABCDEF".chars {
+    center = any_spot(edit rng)
+    pile.sheets.push(square(letter, center.x, center.y, degrees: 360.0 * rng.float()))
+    pile.prints.push(Print { center: any_spot(edit rng), angle: 7.0 * rng.float() })
+  }
+
+  pile
 }

@@ -1,7 +1,6 @@
 import random
-import ./geometry { point }
 import ./probe { covers, look }
-import ./samples { sandwich, square, with_print }
+import ./samples { any_pile, any_spot, sandwich, square, with_print }
 
 test "a later sheet hides paper and ink" {
   view = View(sandwich())
@@ -14,21 +13,6 @@ test "a print across an edge is whole, and a buried one is gone" {
   [shown] = View(with_print([square('A', 50.0, 50.0)], 1, 70.0, 50.0)).prints else panic("no print")
   expect shown.pieces == shown.print.pads()
   expect View(with_print([square('A', 50.0, 50.0)], 0, 50.0, 50.0)).prints.is_empty()
-}
-
-fn any_spot(edit rng: random.Rng) -> Point {
-  point(40.0 + 70.0 * rng.float(), 40.0 + 70.0 * rng.float())
-}
-
-fn any_pile(edit rng: random.Rng) -> Pile {
-  var pile = Pile { sheets: [], cat_turn: rng.below(7), spill: point(0.0, 0.0), prints: [] }
-  for letter in "ABCDEF".chars {
-    center = any_spot(edit rng)
-    pile.sheets.push(square(letter, center.x, center.y, degrees: 360.0 * rng.float()))
-    pile.prints.push(Print { center: any_spot(edit rng), angle: 7.0 * rng.float() })
-  }
-
-  pile
 }
 
 test "the pieces show what a replay finds at each spot" (seed: u32) {
