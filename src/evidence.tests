@@ -1,6 +1,8 @@
-import ./geometry { point }
-import ./pile { Pile }
-import ./samples { square, with_print, without_cat }
+import random
+import ./geometry { Polygon, heading, point }
+import ./pile { Pile, Print }
+import ./probe { around, clearance, covers, look }
+import ./samples { any_pile, square, with_print, without_cat }
 
 const base = square('A', 50.0, 50.0)
 const offset = square('B', 80.0, 80.0)  // Its corner is on A, at (60, 60).
@@ -76,4 +78,160 @@ test "a corner doesn't count if too little of its sheet shows there to know it b
 
 test "a print that runs off the desk doesn't count" {
   expect seen(with_print([square('A', 23.0, 50.0)], 1, 3.5, 50.0)) == ""
+}
+
+// The next tests try each size in NOTES.md from just above and just below.
+
+test "an overlap needs 80 square millimeters" {
+  expect seen(without_cat([base, square('B', 81.0, 81.0)])) == "A<B corner"  // 9 by 9
+  expect seen(without_cat([base, square('B', 81.1, 81.1)])) == ""
+}
+
+test "a corner has to be 6 mm inside the lower sheet" {
+  expect seen(without_cat([base, square('B', 83.9, 70.0)])) == "A<B corner"
+  expect seen(without_cat([base, square('B', 84.1, 70.0)])) == ""
+}
+
+// Whether an edge along the x axis is crossed boldly by one that ends `past` beyond it.
+fn is_bold(degrees: F64, past: F64) -> Bool {
+  level = Segment { from: point(-20.0, 0.0), to: point(20.0, 0.0) }
+  way = heading(degrees.to_radians())
+  slanted = Segment { from: way * -20.0, to: way * past }
+  backward = Segment { from: slanted.to, to: slanted.from }
+  answers = [(level, slanted), (slanted, level), (level, backward), (backward, level)].map(
+    ((a, b)) => bold_crossing(a, b) is not none
+  )
+  expect answers.all(answer => answer == answers[0])
+  answers[0]
+}
+
+test is_bold {
+  29.9, 20.0 => false
+  30.1, 20.0 => true
+  79.9, 20.0 => true
+  80.1, 20.0 => false
+  45.0, 5.9  => false
+  45.0, 6.1  => true
+}
+
+test "a label, a print or a higher sheet has to stay 6 mm from an overlap" {
+  (gap, is_clear) = each((5.9, false), (6.1, true))
+  label = Label { letter: 'A', at: point(60.0 - gap - 4.5, 60.0) }
+  expect seen(without_cat([base, offset]), [label]).contains("A<B") == is_clear
+  expect seen(with_print([base, offset], 2, 60.0 - gap - 6.2, 60.0)).contains("A<B") == is_clear
+
+  third = square('C', 60.0 - gap - 5.0, 60.0, 10.0)
+  expect seen(without_cat([base, offset, third])).contains("A<B") == is_clear
+  expect seen(without_cat([base, third, offset])).contains("A<B") == is_clear
+}
+
+test "a sheet is known by 90 square millimeters within 12 mm" {
+  (width, height, is_known) =
+    each((9.4, 9.4, false), (9.6, 9.6, true), (3.7, 60.0, false), (3.9, 60.0, true))
+  view = View(without_cat([Sheet { ..base, width, height }]))
+  expect is_recognizable(view.sheets[0], base.center) == is_known
+}
+
+test "the lower sheet has to be known too, and so does one with a print on it" {
+  // B leaves only a corner of A showing, which narrows to 45° where their edges cross.
+  expect seen(without_cat([base, square('B', 75.0, 75.0, 100.0, degrees: 45.0)])) == ""
+  expect seen(with_print([square('A', 50.0, 50.0, 9.4)], 1, 50.0, 50.0)) == ""
+  expect seen(with_print([square('A', 50.0, 50.0, 9.6)], 1, 50.0, 50.0)) == "A<cat print_on"
+}
+
+test "a print counts only if it's wholly on the desk" {
+  expect seen(with_print([square('A', 23.0, 50.0)], 1, 6.3, 50.0)) == "A<cat print_on"
+  expect seen(with_print([square('A', 23.0, 50.0)], 1, 6.1, 50.0)) == ""
+}
+
+fn is_ink(pads: [Polygon], spot: Point) -> Bool { pads.any(pad => pad.contains(spot)) }
+
+// Returns spots spread evenly over a print's ink.
+fn ink_spots(print: Print) -> List<Point> {
+  pads = print.pads()
+  sunflower(print.center, 6.5, 2000).filter(spot => is_ink(pads, spot))
+}
+
+// Returns spots spread evenly over a disk. Unlike a grid's, they don't line up with any edge.
+fn sunflower(center: Point, radius: F64, count: Size) -> List<Point> {
+  List.filled_by(count, i => {
+    center + heading(2.399963 * F64(i)) * (radius * ((F64(i) + 0.5) / F64(count)).sqrt())
+  })
+}
+
+fn share(spots: [Point], is_counted: fn(Point) -> Bool) -> F64 {
+  F64(spots.count(is_counted)) / F64(spots.size)
+}
+
+test "a print that slides over an edge counts for just the shares and the cut in NOTES.md" {
+  set_time_limit(120s)
+  print = Print { center: point(70.0, 50.0), angle: F64(each(0, 40, 90, 180)).to_radians() }
+  (pads, spots) = (print.pads(), ink_spots(print))
+  for step in -16..=16 {
+    sheet = square('A', 50.0 + F64(step) / 4.0, 50.0)
+    on_sheet = share(spots, spot => covers(sheet, spot))
+    cut = F64(around(sheet, 400).count(spot => is_ink(pads, spot))) / 10.0
+
+    // Counting spots is too rough to judge a case that's this close to a limit.
+    if [1.0, 2.0].any(thirds => (on_sheet - thirds / 3.0).abs() < 0.015) { continue }
+    if (cut - 4.0).abs() < 0.2 { continue }
+
+    is_cut_boldly = 1.0 / 3.0 < on_sheet < 2.0 / 3.0 and cut > 4.0
+    pile = Pile { ..without_cat([sheet]), prints: [print] }
+    expect seen(pile) == if on_sheet > 1.0 / 3.0 { "A<cat print_on" } else { "" }
+    expect seen(Pile { ..pile, cat_turn: 0 })
+      == if is_cut_boldly { "cat<A print_under" } else { "" }
+  }
+}
+
+fn layer_of(pile: Pile, event: Event) -> Size {
+  pile.sheets.find_where(sheet => event == :sheet(sheet.letter)) else panic("no such sheet")
+}
+
+// For 6 mm around the clue, the two sheets show as they would if they were alone.
+fn expect_plain_overlap(pile: Pile, clue: Clue) {
+  (lower, upper) =
+    (pile.sheets[layer_of(pile, clue.earlier)], pile.sheets[layer_of(pile, clue.later)])
+  if clue.sign is :corner {
+    expect around(upper, 1).any(corner => distance(corner, clue.at) < 1e-9)
+    expect covers(lower, clue.at)
+  } else {
+    expect [lower, upper].all(sheet => clearance(sheet, clue.at).abs() < 1e-9)
+  }
+
+  for spot in sunflower(clue.at, 6.0, 60) {
+    found = look(pile, spot)
+    expect not found.is_inky
+    if look(without_cat([lower, upper]), spot).letter is some(letter) {
+      expect found.letter == letter
+    }
+  }
+}
+
+fn expect_plain_print(pile: Pile, clue: Clue) {
+  print = pile.prints.first_where(print => print.center == clue.at) else panic("no such print")
+  found = ink_spots(print).map(spot => look(Pile { ..pile, prints: [print] }, spot))
+  noticeable = found.size * 31 / 100  // A third, less what counting spots may miss.
+  if clue.sign is :print_on {
+    letter = pile.sheets[layer_of(pile, clue.earlier)].letter
+    expect found.count(spot => spot.is_inky and spot.letter == letter) >= noticeable
+  } else {
+    letter = pile.sheets[layer_of(pile, clue.later)].letter
+    expect found.count(spot => spot.is_inky) >= noticeable
+    expect found.count(spot => not spot.is_inky and spot.letter == letter) >= noticeable
+  }
+}
+
+test "every clue is true, and a replay finds it in plain sight" (seed: u32) {
+  set_time_limit(120s)
+  var rng = random.new(seed)
+  pile = any_pile(edit rng)
+  events = pile.events()
+  for clue in gather(View(pile), []) {
+    expect (events.find(clue.earlier), events.find(clue.later)) is (some(a), some(b)) and a < b
+    match clue.sign {
+      :corner | :crossing => expect_plain_overlap(pile, clue)
+      :print_on | :print_under => expect_plain_print(pile, clue)
+    }
+  }
 }
