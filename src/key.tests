@@ -1,4 +1,4 @@
-import ./samples { sandwich }
+import ./samples { sandwich, square, without_cat }
 
 fn sample() -> Puzzle { Puzzle.of(sandwich()) else panic("it was refused") }
 
@@ -6,6 +6,15 @@ test "the key gives the order, and a reason for each step" {
   expect answer_line(sample()) == "A, Smudge, B"
   expect reasons(sample()).map(explain) == ["Smudge left a print on A.", "B hides part of a print."]
   expect page(sample(), 1).count("class=\"stage\"") == 3
+}
+
+test "an overlap's sentence names the upper sheet first" {
+  (upper, sentence) = each(
+    (square('A', 80.0, 80.0), "A has a corner on top of B."),
+    (square('A', 95.0, 65.0, 60.0, degrees: 20.0), "A lies across the edge of B."),
+  )
+  puzzle = Puzzle.of(without_cat([square('B', 50.0, 50.0), upper])) else panic("it was refused")
+  expect reasons(puzzle).map(explain) == [sentence]
 }
 
 test "each stage shows only what has happened by then" {
