@@ -9,8 +9,14 @@ import xml.etree.ElementTree as xml
 
 from solve_pages import CAT, contains, edges, numbers, polygons
 
-# Each is a seed and a number of sheets. In the last two, one print is two clues, and rings crowd.
-CASES = [(2, sheets) for sheets in range(3, 13)] + [(6, 3), (882, 7)]
+# Each is a seed and a number of sheets.
+CASES = [
+    *((2, sheets) for sheets in range(3, 13)),
+    (6, 3),  # One print is two clues.
+    (882, 7),  # Three rings crowd together.
+    (40, 3),  # A rounding crack runs out from a ringed corner.
+    (9, 11),  # A buried edge passes under the very middle of a label.
+]
 
 # The files round their numbers to 0.001 mm, and their angles to 0.001°.
 ROUNDING = 0.005
@@ -81,11 +87,12 @@ def history(key):
 
 def look(events, spot):
     """Returns the pattern at a spot and whether it's inky, or None if it's too near an edge."""
-    pattern, is_inky = None, False
-    for event in events:
+    is_inky = False
+    for event in reversed(events):
         inside = event.depth(spot)
         if abs(inside) < ROUNDING:
             return None
-        if inside > 0:
-            pattern, is_inky = (pattern, True) if event.name == CAT else (event.pattern, False)
-    return pattern, is_inky
+        if inside > 0 and event.name != CAT:
+            return event.pattern, is_inky
+        is_inky = is_inky or inside > 0
+    return None, is_inky

@@ -39,10 +39,20 @@ def contains(polygon, spot):
     return sum(crossing.real > spot.real for crossing in crossings) % 2 == 1
 
 
+def bounds(polygon):
+    xs, ys = [corner.real for corner in polygon], [corner.imag for corner in polygon]
+    return min(xs), max(xs), min(ys), max(ys)
+
+
 class Page:
     def __init__(self, file):
         pile = xml.parse(file).find(".//*[@id='pile']")
         self.papers = {p.get("fill"): polygons(p) for p in pile.findall(".//*[@class='paper']")}
+        self.pieces = [
+            (pattern, piece, bounds(piece))
+            for pattern, pieces in self.papers.items()
+            for piece in pieces
+        ]
         self.ink = polygons(pile.find(".//*[@class='prints']"))
         self.labels = {
             label[1].text: complex(*numbers(label.get("transform")))
@@ -50,8 +60,8 @@ class Page:
         }
 
     def pattern_at(self, spot):
-        for pattern, pieces in self.papers.items():
-            if any(contains(piece, spot) for piece in pieces):
+        for pattern, piece, (left, right, top, bottom) in self.pieces:
+            if left <= spot.real <= right and top <= spot.imag <= bottom and contains(piece, spot):
                 return pattern
         return None
 
@@ -83,7 +93,10 @@ def read_labels(page):
 
 def wedges(page, center):
     """Returns the angle of each pattern that fans out from a spot, unbroken for nearly 6 mm."""
-    rings = [[page.pattern_at(center + polar(r, angle)) for angle in DEGREES] for r in (1, 3, 5.9)]
+    rings = [
+        [page.pattern_around(center + polar(radius, angle)) for angle in DEGREES]
+        for radius in (1, 3, 5.9)
+    ]
     return {
         pattern: rings[0].count(pattern) * DEGREES.step
         for pattern in set(rings[0]) - {None}
