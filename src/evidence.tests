@@ -144,6 +144,20 @@ test "a print counts only if it's wholly on the desk" {
   expect seen(with_print([square('A', 23.0, 50.0)], 1, 6.1, 50.0)) == ""
 }
 
+test "an edge that slips between a print's heel and toes doesn't count" {
+  // About half of the print is hidden both times, but the edge cuts 4.1 mm of ink and then 3.95 mm.
+  (x, expected) = each((29.2, "cat<A print_under"), (29.3, ""))
+  print = Print { center: point(x, 50.0), angle: F64(10).to_radians() }
+  expect seen(Pile { ..without_cat([base]), cat_turn: 0, prints: [print] }) == expected
+}
+
+test "a print doesn't count as under a sheet if another one nicks it too" {
+  // The heel ends at x = 26.4, and B's edge is just short of that and then just over it.
+  expect seen(with_print([base, square('B', 16.3, 50.0, 20.0)], 0, 31.0, 50.0))
+    == "cat<A print_under"
+  expect seen(with_print([base, square('B', 16.8, 50.0, 20.0)], 0, 31.0, 50.0)) == ""
+}
+
 fn is_ink(pads: [Polygon], spot: Point) -> Bool { pads.any(pad => pad.contains(spot)) }
 
 // Returns spots spread evenly over a print's ink.

@@ -15,6 +15,13 @@ test "a print across an edge is whole, and a buried one is gone" {
   expect View(with_print([square('A', 50.0, 50.0)], 0, 50.0, 50.0)).prints.is_empty()
 }
 
+test "ink stops at the edge of the desk" {
+  (x, y) = each((0.0, 50.0), (186.0, 50.0), (50.0, 0.0), (50.0, 170.0))
+  [shown] = View(with_print([], 0, x, y)).prints else panic("no print")
+  corners = shown.pieces.flat_map(piece => piece.corners)
+  expect corners.all(corner => -1e-9 < corner.x < 186.000001 and -1e-9 < corner.y < 170.000001)
+}
+
 test "the pieces show what a replay finds at each spot" (seed: u32) {
   var rng = random.new(seed)
   pile = any_pile(edit rng)
