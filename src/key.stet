@@ -2,7 +2,7 @@
 import markup
 import ./evidence { Clue, clear_radius }
 import ./geometry { Point, distance, heading, point }
-import ./labels { Label }
+import ./labels { Label, label_radius }
 import ./layout { centered, document, draw_cat, line, margin, page_width, placed }
 import ./order { clue_between }
 import ./picture { draw_desk, draw_label, polygons_path }
@@ -10,6 +10,8 @@ import ./pile { Event, desk, desk_height, desk_width }
 import ./puzzle { Puzzle, cat_walks_partway }
 
 const highlight = "#c8102e"
+const ring_radius = clear_radius + 1.0
+const badge_radius = 4.2
 
 const stages_top = 140.0
 const stages_height = 146.0
@@ -80,32 +82,51 @@ fn list_reasons(steps: [Clue]) -> List<Html> {
 
 fn badge(step: Int) -> Html {
   """
-    <circle r="4.2" fill="{highlight}" stroke="#fff" stroke-width=".5"/>
+    <circle r="{badge_radius}" fill="{highlight}" stroke="#fff" stroke-width=".5"/>
     <g fill="#fff" font-weight="bold">{centered(point(0.0, 1.9), 5.4, "{step}")}</g>
     """
 }
 
 fn draw_rings(puzzle: Puzzle, steps: [Clue]) -> List<Html> {
-  radius = clear_radius + 1.0
   ring: Html = """
-    <circle r="{radius}" fill="none" stroke="#fff" stroke-width="2"/>
-    <circle r="{radius}" fill="none" stroke="{highlight}" stroke-width="1"/>
+    <circle r="{ring_radius}" fill="none" stroke="#fff" stroke-width="2"/>
+    <circle r="{ring_radius}" fill="none" stroke="{highlight}" stroke-width="1"/>
     """
   var drawings = steps.map(clue => placed(clue.at, 1.0, ring))
 
-  // Each number goes on the side of its ring that's furthest from anything else.
-  var taken = puzzle.labels.map(label => label.at) + steps.map(clue => clue.at)
-  for i, clue in steps {
-    others = taken.filter(spot => spot != clue.at)
-    around =
-      List.filled_by(12, hour => clue.at + heading(F64(hour * 30).to_radians()) * (radius + 3.5))
-    on_desk = around.filter(spot => desk().distance_to(spot) < -3.0)
-    best = on_desk.max_by(spot => elbow_room(spot, others)) else panic("every clue is on the desk")
+  rings = steps.map(clue => clue.at)
+  var taken = puzzle.labels.map(label => label.at) + rings
+  for i, center in rings {
+    best = number_spot(center, rings, taken.filter(spot => spot != center))
     drawings.push(placed(best, 1.0, badge(i + 2)))
     taken.push(best)
   }
 
   drawings
+}
+
+// A number goes on the side of its ring that's furthest from anything else. In a crowd that side
+// may be nearer to another ring, so any side that isn't, and that hides nothing, is better.
+fn number_spot(center: Point, rings: [Point], others: [Point]) -> Point {
+  for step_degrees in [30, 5] {
+    plain = spots_around(center, step_degrees).filter(spot => {
+      rings.all(ring => distance(spot, ring) >= distance(spot, center))
+        and elbow_room(spot, others) >= badge_radius + label_radius
+    })
+
+    if plain.max_by(spot => elbow_room(spot, others)) is some(best) { return best }
+  }
+
+  spots_around(center, 30).max_by(spot => elbow_room(spot, others))
+    else panic("every clue is on the desk")
+}
+
+fn spots_around(center: Point, step_degrees: Size) -> List<Point> {
+  around = List.filled_by(360 / step_degrees, step => {
+    center + heading(F64(step * step_degrees).to_radians()) * (ring_radius + 3.5)
+  })
+
+  around.filter(spot => desk().distance_to(spot) < -3.0)
 }
 
 fn elbow_room(spot: Point, others: [Point]) -> F64 {

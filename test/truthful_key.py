@@ -1,5 +1,5 @@
 #!/usr/bin/env python3
-"""Follows each sentence of the key to its ring, and looks for what it says on the puzzle's page."""
+"""Follows each sentence of the key to the ring nearest its number, and looks there in the puzzle."""
 import re
 
 from replay import CASES, history, make, position, words
@@ -77,8 +77,9 @@ def check(key):
     for number, sentence in enumerate(steps, 2):
         named = re.findall(rf"\b(?:[A-L]|{CAT})\b", sentence.replace("of a print", CAT))
         assert named == [order[number - 1], order[number - 2]], (sentence, order)
-        touching = [ring for ring in rings if RING < abs(ring - badges[number]) < RING + BADGE]
-        assert any(reader.sees(sentence, ring) for ring in touching), (number, sentence)
+        ring = min(rings, key=lambda ring: abs(ring - badges[number]))
+        assert RING < abs(ring - badges[number]) < RING + BADGE, f"{number} is off its ring"
+        assert reader.sees(sentence, ring), (number, sentence)
 
 
 if __name__ == "__main__":
