@@ -5,6 +5,10 @@
   with an A4 page, and haven't been tried on children. Will the page be printed smaller?
 - The brief gives no number of sheets. There are 3 to 12: fewer is no puzzle, and 12 is how many
   patterns there are, and about as many as the page has room for.
+- Should clues keep away from the puddle? The first print almost touches it, and is a clue in about
+  one key in nine. And only prints are measured as the ink that has to be 6 mm from an overlap, though
+  none of 44,000 keys ringed an overlap that near the puddle. A change to either would give some
+  seeds a different puzzle, against rule 6.
 
 ## Rules that must always hold
 1. What I can see allows exactly one order, including the cat's turn, and it's the one in the key.
@@ -32,5 +36,7 @@ Sizes are on the A4 page.
 - At least five prints show whole.
 - The letters are shuffled, and never run A, B, C or spell one of a few rude words.
 - The puzzle's file lists the sheets alphabetically, and holds nothing that's buried.
+- In the key, a number touches its own ring. If there's room, it's no nearer to another ring and
+  hides no label. A print that's the clue for two steps has both numbers on one ring.
 - Existing files are replaced. If `--key` names the same file as `--out`, the puzzle is kept there
   and the command fails.

@@ -25,18 +25,41 @@ pile. NOTES.md says what counts as a clue.
 
 ## How sure it is
 
-**Proved**
-- If the gathered clues pass the check for a single order, then that order fits them and no other
-  does, including the cat's turn.
-- No puzzle can be made without passing that check, or without as many labels as sheets.
+**Proved,** for every puzzle that the search returns
+- The answer fits the gathered clues and no other order does, including the cat's turn.
+- The answer is the order in which the pile was really made.
+- The cat walks exactly once, with at least a third of the sheets, rounded down, on each side.
+  Neither page can be drawn for a puzzle in which the cat is missing, first or last.
+- There are as many sheets as the search was asked for. They're lettered from A on, no two share a
+  letter or a pattern, and each has one label, with its own letter.
 - The key chooses one clue for each step, about that step's event and the one before it.
 
-**Checked on every run.** The search throws away any pile that fails that check, or has a sheet with
-no room for its label.
+**Proved as the program measures it.** These show that no sheet escapes a rule, and that the rule has
+the size below. The functions that measure distances, angles and overlaps are only tested.
+- A label's middle is on a part of its sheet that shows, more than 7 mm from that sheet's edge, from
+  the sheets over it and from the prints that show.
+- Every sheet is on the desk, 14 mm from the middle of the spill, and turned 9° from each sheet that
+  it overlaps.
+- The sheets just before and just after the walk don't overlap.
+
+The proofs stop at the pile, its labels and its list of clues. They don't say that a gathered clue
+can really be seen, that the search ever succeeds, or anything about the SVG.
+
+**Checked on every run.** The proofs about the order, the labels' room and where sheets lie hold
+because the search tests each drop, and throws away those that fail. If none is left, it gives up.
 
 **Only tested**
-- The geometry: which pieces show, which clues are large and clear enough, and where a label fits.
-  The pieces are compared with a replay of the events at single spots.
-- That the search finds a pile, that the cat walks partway through, and that a seed repeats.
-- The drawing. test/solve_pages.py reads a puzzle of each size from its SVG alone, checks its labels,
-  finds its own clues, and expects the key's answer to be the only order that fits.
+- Which pieces show, and which clues are large and clear enough. Both are compared with a replay of
+  random piles at single spots, and the sizes of a clue in NOTES.md are tried from both sides.
+- That the search finds a pile, that five prints show whole, and that the letters spell nothing rude.
+- That each hint's words fit its picture.
+- The pages of the built program, for a puzzle of each size and a few awkward ones:
+
+| Script in test/ | What it expects |
+|-|-|
+| solve_pages.py | From the puzzle's SVG alone, the labels are clear and only the key's answer fits. |
+| honest_pictures.py | Every picture of the desk shows just the paper, edges and ink that a replay does. |
+| truthful_key.py | Each sentence is about its step, and is true at the ring nearest to its number. |
+| known_seeds.py | Thirteen puzzles and their keys are the same as ever, byte for byte. |
+
+The scripts read the SVG's shapes, and nothing tests how a browser or a printer renders them.
