@@ -1,13 +1,55 @@
 #!/usr/bin/env python3
-"""Checks that the key never takes the puzzle's place. Only a real run can redirect its output."""
+"""Sends the two pages by every pair of routes, and expects that neither is ever lost in silence.
+
+Pages that go to different places both arrive, and the command succeeds. If they go to one place, the
+puzzle alone arrives, and the command fails. Only a real run can have its output redirected.
+"""
+import itertools
 import os
 import subprocess
+import tempfile
+from pathlib import Path
 
 COMMAND = [os.environ["PROGRAM"], "--seed", "1", "--sheets", "3"]
+PIPE = "a pipe"
+
+# Each name for a file, and the file that it leads to. Any other route leads to standard output.
+FILES = {"a.svg": "a.svg", "./a.svg": "a.svg", "link.svg": "a.svg", "b.svg": "b.svg"}
+NAMES = [*FILES, "/dev/stdout"]
+
+
+def run(out, key, stdout, has_old_files):
+    """Returns the exit code, whether there was a message, and what arrived in each place."""
+    with tempfile.TemporaryDirectory(dir=".") as name:
+        folder = Path(name)
+        (folder / "link.svg").symlink_to("a.svg")
+        if has_old_files:
+            for file in FILES.values():
+                (folder / file).touch()
+
+        command = [*COMMAND, *(["--out", out] if out else []), "--key", key]
+        if stdout != PIPE:
+            command = ["sh", "-c", f'exec "$@" > {stdout}', "sh", *command]
+        done = subprocess.run(command, cwd=folder, capture_output=True)
+
+        places = {file.name: file.read_bytes() for file in folder.iterdir() if not file.is_symlink()}
+        places[PIPE] = done.stdout
+        return done.returncode, bool(done.stderr), {at: page for at, page in places.items() if page}
+
 
 if __name__ == "__main__":
-    with open("page.svg", "wb") as page:
-        run = subprocess.run([*COMMAND, "--key", "page.svg"], stdout=page)
-    with open("page.svg") as page:
-        assert "<title>Papers on the Desk</title>" in page.read(), "the puzzle is gone"
-    assert run.returncode == 1
+    _, _, pages = run("a.svg", "b.svg", PIPE, False)
+    puzzle, answers = pages["a.svg"], pages["b.svg"]
+    assert b">Papers on the Desk<" in puzzle and b">How the mess was made<" in answers
+
+    wrong = []
+    for case in itertools.product([None, *NAMES], NAMES, [PIPE, "a.svg", "c.svg"], [False, True]):
+        out, key, stdout, _ = case
+        puzzle_place, key_place = FILES.get(out, stdout), FILES.get(key, stdout)
+        if puzzle_place == key_place:
+            expected = 1, True, {puzzle_place: puzzle}
+        else:
+            expected = 0, False, {puzzle_place: puzzle, key_place: answers}
+        if run(*case) != expected:
+            wrong.append(case)
+    assert not wrong, (len(wrong), wrong)
