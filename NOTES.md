@@ -38,5 +38,5 @@ Sizes are on the A4 page.
 - The puzzle's file lists the sheets alphabetically, and holds nothing that's buried.
 - In the key, a number touches its own ring. If there's room, it's no nearer to another ring and
   hides no label. A print that's the clue for two steps has both numbers on one ring.
-- Existing files are replaced. If `--key` names the same file as `--out`, the puzzle is kept there
-  and the command fails.
+- Existing files are replaced. If the key would go to the same file or stream as the puzzle, the
+  puzzle is kept there and the command fails.

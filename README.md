@@ -53,6 +53,7 @@ because the search tests each drop, and throws away those that fail. If none is 
   random piles at single spots, and the sizes of a clue in NOTES.md are tried from both sides.
 - That the search finds a pile, that five prints show whole, and that the letters spell nothing rude.
 - That each hint's words fit its picture.
+- That neither page takes the other's place, by any name or redirection (test/separate_pages.py).
 - The pages of the built program, for a puzzle of each size and a few awkward ones:
 
 | Script in test/ | What it expects |

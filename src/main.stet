@@ -19,20 +19,24 @@ type KeyOverPuzzle {}
 
 KeyOverPuzzle is Shown {
   fn text(self) -> LogLine {
-    "the key wasn't saved, since --key and --out name the same file"
+    "the key wasn't saved, since it would go to the same file as the puzzle"
   }
+}
+
+fn pages_share_a_file(options: Options) -> Bool {
+  key_file = options.key else return false
+  io.is_same_file(options.out?.path() else "/dev/stdout", key_file.path())
 }
 
 fn write_pages(puzzle: Puzzle, seed: u64, options: Options) {
   proved require cat_walks_partway(puzzle.answer)
 
+  // Saving the puzzle may create the file that two names share, or replace the one that standard
+  // output has open. So this has to be asked both before and after.
+  shared_a_file = pages_share_a_file(options)
   io.save_or_print(options.out?.path(), add => add(question.page(puzzle, seed)))
   key_file = options.key else return
-
-  // Two names can only be found to be the same file once it exists.
-  if options.out is some(out) and io.is_same_file(out.path(), key_file.path()) {
-    fail KeyOverPuzzle {}
-  }
+  if shared_a_file or pages_share_a_file(options) { fail KeyOverPuzzle {} }
 
   io.save_or_print(key_file.path(), add => add(key.page(puzzle, seed)))
 }

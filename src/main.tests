@@ -40,7 +40,7 @@ test "saves the key beside the puzzle, and never over it" with scenarios {
     expect read_file("k.svg")?.count("class=\"stage\"") == 4
     expect run_command("--seed 1 -n 3 -o same.svg --key ./same.svg") == CommandResult {
       exit_code: 1,
-      stderr: "papers: the key wasn't saved, since --key and --out name the same file\n",
+      stderr: "papers: the key wasn't saved, since it would go to the same file as the puzzle\n",
     }
 
     expect read_file("same.svg") == read_file("p.svg")
