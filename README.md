@@ -26,13 +26,14 @@ pile. NOTES.md says what counts as a clue.
 ## How sure it is
 
 **Proved,** for every puzzle that the search returns
-- The answer fits the gathered clues and no other order does, including the cat's turn.
+- The answer fits the gathered clues and no other order does, including the cat's turn. The clues
+  were gathered from the finished pile and its labels.
 - The answer is the order in which the pile was really made.
 - The cat walks exactly once, with at least a third of the sheets, rounded down, on each side.
   Neither page can be drawn for a puzzle in which the cat is missing, first or last.
 - There are as many sheets as the search was asked for. They're lettered from A on, no two share a
   letter or a pattern, and each has one label, with its own letter.
-- The key chooses one clue for each step, about that step's event and the one before it.
+- The key chooses one of those clues for each step, about that step's event and the one before it.
 
 **Proved as the program measures it.** These show that no sheet escapes a rule, and that the rule has
 the size below. The functions that measure distances, angles and overlaps are only tested.

@@ -49,6 +49,10 @@ fn reasons(puzzle: Puzzle) -> List<Clue> {
     clue.earlier == puzzle.answer[i] and clue.later == puzzle.answer[i + 1]
   }
 
+  claim every clue in result {
+    any gathered in puzzle.clues { identical(gathered, clue) }
+  }
+
   var steps = List<Clue>()
   for turn in 1..puzzle.answer.size {
     clue = clue_between(puzzle.clues, puzzle.answer[turn - 1], puzzle.answer[turn])

@@ -12,12 +12,19 @@ pub type Puzzle {
   pub readonly clues: List<Clue>,
   pub readonly answer: List<Event>,
 }
+  claim is_read_from(@pile, @view, @labels, @clues)
   claim is_chain(@answer, @clues)
   claim is_history(@answer, @pile)
   claim @labels.size == @view.sheets.size
   claim @labels.size == @pile.sheets.size
   claim every layer, label in @labels { label.letter == @pile.sheets[layer].letter }
   claim every layer, label in @labels { has_room(@view, layer, label.at) }
+
+// The view and the clues belong to this very pile and these labels, and not to an earlier draft.
+spec fn is_read_from(pile: Pile, view: View, labels: [Label], clues: List<Clue>) -> Bool {
+  opaque
+  identical(view, View(pile)) and identical(clues, gather(view, labels))
+}
 
 // The search also holds puzzles that are half built, and the cat may not have walked in those.
 pub spec fn cat_walks_partway(answer: [Event]) -> Bool {
@@ -29,10 +36,7 @@ pub spec fn cat_walks_partway(answer: [Event]) -> Bool {
 // Returns none if a sheet has no room for its label, or what shows leaves the order in doubt.
 pub fn Puzzle.of(pile: Pile) -> Puzzle? {
   claim if result is some(puzzle) {
-    identical(puzzle.pile, pile)
-      and puzzle.answer == pile.events()
-      and identical(puzzle.view, View(pile))
-      and identical(puzzle.clues, gather(puzzle.view, puzzle.labels))
+    identical(puzzle.pile, pile) and puzzle.answer == pile.events()
   }
 
   view = View(pile)
