@@ -5,10 +5,16 @@
   with an A4 page, and haven't been tried on children. Will the page be printed smaller?
 - The brief gives no number of sheets. There are 3 to 12: fewer is no puzzle, and 12 is how many
   patterns there are, and about as many as the page has room for.
-- Should clues keep away from the puddle? The first print almost touches it, and is a clue in about
-  one key in nine. And only prints are measured as the ink that has to be 6 mm from an overlap, though
-  none of 44,000 keys ringed an overlap that near the puddle. A change to either would give some
-  seeds a different puzzle, against rule 6.
+- Should the first print count as a clue? It almost touches the puddle, so when a sheet hides its
+  toes, the heel looks like a splash. In about one 7-sheet puzzle in 14, it's the only clue that the
+  cat came before the next sheet. `--seed 27` is one, at step 4 of its key.
+- Should paper under ink count toward the 90 mm² that a sheet has to show at a clue? It does now. So
+  about one 7-sheet puzzle in 85 needs a clue with less clean paper than that. `--seed 4572` has
+  63 mm² at step 4.
+- Should an overlap have to be 6 mm from the puddle, as it is from a print? Nothing makes it so, but
+  none of 66,000 puzzles had a clue that near.
+- Have any seeds been published? A stricter answer to any of the last three would give some seeds a
+  different puzzle, against rule 6. If none have, that costs nothing.
 
 ## Rules that must always hold
 1. What I can see allows exactly one order, including the cat's turn, and it's the one in the key.
@@ -22,12 +28,13 @@
 ## Other rules
 Sizes are on the A4 page.
 - An overlap counts if it's at least 80 mm², and shows a corner of the upper sheet, or edges that
-  cross at 30° to 80°. No label, ink or higher third sheet is within 6 mm of that spot.
+  cross at 30° to 80°. No label, print or higher third sheet is within 6 mm of that spot.
 - A print counts as on a sheet if a third of it shows there.
 - A print counts as under a sheet if that sheet alone hides between a third and two thirds of it, and
   its edge cuts through 4 mm of ink.
 - A print that runs off the desk, a gap in the trail and a shadow never count.
 - Each sheet in a clue shows at least 90 mm² within 12 mm of it, so that its pattern can be known.
+  That includes paper with ink or a label on it.
 - A label is 9 mm across, with 2.5 mm of its sheet showing all around it.
 - Every sheet lies wholly on the desk, clear of the ink bottle, and has its own pattern and color.
 - Sheets that overlap are turned at least 9° from each other.
@@ -35,7 +42,7 @@ Sizes are on the A4 page.
 - The sheets just before and just after the walk don't overlap, so the trail is always needed.
 - At least five prints show whole.
 - The letters are shuffled, and never run A, B, C or spell one of a few rude words.
-- The puzzle's file lists the sheets alphabetically, and holds nothing that's buried.
+- The puzzle's file lists the sheets alphabetically, and draws nothing that's buried.
 - In the key, a number touches its own ring. If there's room, it's no nearer to another ring and
   hides no label. A print that's the clue for two steps has both numbers on one ring.
 - Existing files are replaced. If the key would go to the same file or stream as the puzzle, the

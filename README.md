@@ -21,7 +21,8 @@ stages.
 | `--key PATH` | Saves the key too. |
 
 It exits with 2 for a wrong option, and with 1 if it can't write a page or its search finds no fair
-pile. NOTES.md says what counts as a clue.
+pile. A closed pipe ends it with 141. The puzzle is written first, so a failure can leave a new puzzle
+beside an old key. NOTES.md says what counts as a clue.
 
 ## How sure it is
 
