@@ -1,10 +1,6 @@
 # Notes
 
 ## Open questions
-- The brief doesn't say how small is "too small to notice". The sizes below are a guess for a child
-  with an A4 page, and haven't been tried on children. Will the page be printed smaller?
-- The brief gives no number of sheets. There are 3 to 12: fewer is no puzzle, and 12 is how many
-  patterns there are, and about as many as the page has room for.
 - Should the first print count as a clue? It almost touches the puddle, so when a sheet hides its
   toes, the heel looks like a splash. In about one 7-sheet puzzle in 14, it's the only clue that the
   cat came before the next sheet. `--seed 27` is one, at step 4 of its key.
@@ -13,8 +9,6 @@
   63 mm² at step 4.
 - Should an overlap have to be 6 mm from the puddle, as it is from a print? Nothing makes it so, but
   none of 66,000 puzzles had a clue that near.
-- Have any seeds been published? A stricter answer to any of the last three would give some seeds a
-  different puzzle, against rule 6. If none have, that costs nothing.
 
 ## Rules that must always hold
 1. What I can see allows exactly one order, including the cat's turn, and it's the one in the key.
@@ -23,10 +17,11 @@
 4. The picture is honest: each spot shows what is uppermost there, and ink shows only on what was
    uppermost when the cat walked.
 5. The cat walks partway through, with at least one sheet before it and one after.
-6. The same seed and number of sheets always give the same puzzle and key.
+6. A seed and a number of sheets keep their puzzle and answer for good. A fix may change how the key
+   is drawn, but never its order.
 
 ## Other rules
-Sizes are on the A4 page.
+Sizes are on a page printed at full A4.
 - An overlap counts if it's at least 80 mm², and shows a corner of the upper sheet, or edges that
   cross at 30° to 80°. No label, print or higher third sheet is within 6 mm of that spot.
 - A print counts as on a sheet if a third of it shows there.
@@ -42,7 +37,8 @@ Sizes are on the A4 page.
 - The sheets just before and just after the walk don't overlap, so the trail is always needed.
 - At least five prints show whole.
 - The letters are shuffled, and never run A, B, C or spell one of a few rude words.
-- The puzzle's file lists the sheets alphabetically, and draws nothing that's buried.
+- The puzzle's file lists the sheets alphabetically, and draws nothing that's buried. It may cut its
+  pieces along buried edges.
 - In the key, a number touches its own ring. If there's room, it's no nearer to another ring and
   hides no label. A print that's the clue for two steps has both numbers on one ring.
 - Existing files are replaced. If the key would go to the same file or stream as the puzzle, the

@@ -1,8 +1,9 @@
 #!/usr/bin/env python3
 """Ties seeds to the pages that they have always given (rule 6 in NOTES.md).
 
-A magazine may print a puzzle now and make its key later, from the number at its foot. So a failure
-here isn't mended by pasting in new values: it means that published numbers no longer work.
+A magazine may print a puzzle now and make its key later, from the number at its foot. So a changed
+answer or puzzle isn't mended by pasting in new values: it means that published numbers no longer
+work. Only a key's digest may be replaced, by a fix that's meant to change how the key is drawn.
 """
 import hashlib
 import os
