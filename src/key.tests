@@ -1,3 +1,4 @@
+import ./maker { SheetCount, make }
 import ./samples { sandwich, square, without_cat }
 
 fn sample() -> Puzzle { Puzzle.of(sandwich()) else panic("it was refused") }
@@ -22,4 +23,13 @@ test "each stage shows only what has happened by then" {
   expect stages.map(stage => stage.count("class=\"paper\"")) == [1, 1, 2]
   expect stages.map(stage => stage.count("class=\"label\"")) == [1, 1, 2]
   expect stages.map(stage => stage.contains("#spill")) == [false, true, true]
+}
+
+fn made(seed: u64, count: SheetCount) -> Puzzle { make(seed, count) else panic("no puzzle") }
+
+test "no step rests on the splash beside the puddle" {
+  set_time_limit(120s)
+  (seed, count) = each((27, 7), (1000, 4))
+  puzzle = made(u64(seed), count)
+  expect reasons(puzzle).filter(clue => clue.at == puzzle.pile.prints[0].center).map(explain) == []
 }
