@@ -2,7 +2,7 @@ import random
 import ./geometry { Polygon, heading, point }
 import ./pile { Pile, Print }
 import ./probe { around, clearance, covers, look }
-import ./samples { any_pile, square, with_print, without_cat }
+import ./samples { any_pile, mid_walk, square, with_print, without_cat }
 
 const base = square('A', 50.0, 50.0)
 const offset = square('B', 80.0, 80.0)  // Its corner is on A, at (60, 60).
@@ -148,7 +148,7 @@ test "an edge that slips between a print's heel and toes doesn't count" {
   // About half of the print is hidden both times, but the edge cuts 4.1 mm of ink and then 3.95 mm.
   (x, expected) = each((29.2, "cat<A print_under"), (29.3, ""))
   print = Print { center: point(x, 50.0), angle: F64(10).to_radians() }
-  expect seen(Pile { ..without_cat([base]), cat_turn: 0, prints: [print] }) == expected
+  expect seen(Pile { ..without_cat([base]), cat_turn: 0, prints: mid_walk([print]) }) == expected
 }
 
 test "a print doesn't count as under a sheet if another one nicks it too" {
@@ -191,7 +191,7 @@ test "a print that slides over an edge counts for just the shares and the cut in
     if (cut - 4.0).abs() < 0.2 { continue }
 
     is_cut_boldly = 1.0 / 3.0 < on_sheet < 2.0 / 3.0 and cut > 4.0
-    pile = Pile { ..without_cat([sheet]), prints: [print] }
+    pile = Pile { ..without_cat([sheet]), prints: mid_walk([print]) }
     expect seen(pile) == if on_sheet > 1.0 / 3.0 { "A<cat print_on" } else { "" }
     expect seen(Pile { ..pile, cat_turn: 0 })
       == if is_cut_boldly { "cat<A print_under" } else { "" }
@@ -223,7 +223,7 @@ fn expect_plain_overlap(pile: Pile, clue: Clue) {
 }
 
 fn expect_plain_print(pile: Pile, clue: Clue) {
-  print = pile.prints.first_where(print => print.center == clue.at) else panic("no such print")
+  print = pile.prints[1..].first_where(print => print.center == clue.at) else panic("no such print")
   found = ink_spots(print).map(spot => look(Pile { ..pile, prints: [print] }, spot))
   noticeable = found.size * 31 / 100  // A third, less what counting spots may miss.
   if clue.sign is :print_on {
@@ -248,4 +248,12 @@ test "every clue is true, and a replay finds it in plain sight" (seed: u32) {
       :print_on | :print_under => expect_plain_print(pile, clue)
     }
   }
+}
+
+test "coming first costs a print its own clues, and changes no other clue" (seed: u32) {
+  set_time_limit(120s)
+  var rng = random.new(seed)
+  pile = any_pile(edit rng)
+  if_not_first = gather(View(Pile { ..pile, prints: mid_walk(pile.prints) }), [])
+  expect gather(View(pile), []) == if_not_first.filter(clue => clue.at != pile.prints[0].center)
 }

@@ -19,6 +19,13 @@ pub type Puzzle {
   claim @labels.size == @pile.sheets.size
   claim every layer, label in @labels { label.letter == @pile.sheets[layer].letter }
   claim every layer, label in @labels { has_room(@view, layer, label.at) }
+  claim every clue in @clues { spares_first_print(@pile, clue) }
+
+// Whatever a clue says of the cat, it says at a print that comes after the first.
+spec fn spares_first_print(pile: Pile, clue: Clue) -> Bool {
+  if clue.earlier != Event.cat and clue.later != Event.cat { return true }
+  any step in 1..pile.prints.size { identical(pile.prints[step].center, clue.at) }
+}
 
 // The view and the clues belong to this very pile and these labels, and not to an earlier draft.
 spec fn is_read_from(pile: Pile, view: View, labels: [Label], clues: List<Clue>) -> Bool {

@@ -14,8 +14,13 @@ pub fn without_cat(sheets: [Sheet]) -> Pile {
   Pile { sheets, cat_turn: sheets.size, spill, prints: [] }
 }
 
+// Starts the walk off the desk, so that none of `prints` is its first.
+pub fn mid_walk(prints: [Print]) -> List<Print> {
+  [Print { center: point(-20.0, -20.0), angle: 0.0 }] + prints
+}
+
 pub fn with_print(sheets: [Sheet], cat_turn: Size, x: F64, y: F64) -> Pile {
-  Pile { sheets, cat_turn, spill, prints: [Print { center: point(x, y), angle: 0.0 }] }
+  Pile { sheets, cat_turn, spill, prints: mid_walk([Print { center: point(x, y), angle: 0.0 }]) }
 }
 
 // A, then a print on it, and then B over the print's toes.

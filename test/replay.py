@@ -12,6 +12,7 @@ from solve_pages import CAT, contains, edges, numbers, polygons
 # Each is a seed and a number of sheets.
 CASES = [
     *((2, sheets) for sheets in range(3, 13)),
+    *((27, 7), (1000, 4), (4572, 7), (1043, 9), (1000, 3), (1055, 4)),  # The owner's cases.
     (6, 3),  # One print is two clues.
     (882, 7),  # Three rings crowd together, and the roomiest spot for a number is by the wrong one.
     (766, 7),  # The only good spots for a number are in a narrow gap.
@@ -27,7 +28,7 @@ def make(seed, sheets):
     """Returns the roots of the puzzle and the key."""
     options = f"--seed {seed} --sheets {sheets} --out puzzle.svg --key key.svg"
     print(options, flush=True)
-    subprocess.run([os.environ["PROGRAM"], *options.split()], check=True)
+    assert subprocess.check_output([os.environ["PROGRAM"], *options.split()]) == b""
     return xml.parse("puzzle.svg").getroot(), xml.parse("key.svg").getroot()
 
 

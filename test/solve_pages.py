@@ -59,6 +59,11 @@ class Page:
             for label in pile.findall(".//*[@class='label']")
         }
 
+        # The puddle points the way that the cat set off, so it gives the first print's place.
+        x, y, degrees = numbers(pile.find(".//*[@href='#spill']").get("transform"))
+        self.spill = complex(x, y)
+        self.first_print = self.spill + (17 + 4.2j) * polar(1, degrees)
+
     def pattern_at(self, spot):
         for pattern, piece, (left, right, top, bottom) in self.pieces:
             if left <= spot.real <= right and top <= spot.imag <= bottom and contains(piece, spot):
@@ -126,6 +131,8 @@ def ink_clues(page):
     cut = dict(inked)
     grid = [complex(x + 0.3, y + 0.4) / 2 for x in range(-14, 14) for y in range(-14, 14)]
     for piece in page.ink:
+        if all(abs(corner - page.first_print) < 6.2 for corner in piece):
+            continue
         for offset in grid:
             if contains(piece, piece[0] + offset):
                 inked[page.pattern_at(piece[0] + offset)] += 0.25

@@ -74,12 +74,14 @@ def check(key):
     assert sorted(badges) == list(range(2, len(order) + 1))
 
     reader = Reader(events)
+    assert reader.print_at(reader.page.first_print), "the first print isn't where it's looked for"
     for number, sentence in enumerate(steps, 2):
         named = re.findall(rf"\b(?:[A-L]|{CAT})\b", sentence.replace("of a print", CAT))
         assert named == [order[number - 1], order[number - 2]], (sentence, order)
         ring = min(rings, key=lambda ring: abs(ring - badges[number]))
         assert RING < abs(ring - badges[number]) < RING + BADGE, f"{number} is off its ring"
         assert reader.sees(sentence, ring), (number, sentence)
+        assert abs(ring - reader.page.first_print) > RING, f"{number} rings the first print"
 
 
 if __name__ == "__main__":
