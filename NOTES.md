@@ -1,9 +1,6 @@
 # Notes
 
 ## Open questions
-- Should the first print count as a clue? It almost touches the puddle, so when a sheet hides its
-  toes, the heel looks like a splash. In about one 7-sheet puzzle in 14, it's the only clue that the
-  cat came before the next sheet. `--seed 27` is one, at step 4 of its key.
 - Should paper under ink count toward the 90 mm² that a sheet has to show at a clue? It does now. So
   about one 7-sheet puzzle in 85 needs a clue with less clean paper than that. `--seed 4572` has
   63 mm² at step 4.
@@ -12,7 +9,8 @@
 
 ## Rules that must always hold
 1. What I can see allows exactly one order, including the cat's turn, and it's the one in the key.
-2. I never need an overlap or a print that is buried, or too small to notice.
+2. I never need an overlap or a print that is buried, or too small to notice. Nor do I need the
+   first print.
 3. Every sheet shows its whole label, on its own paper and clear of ink.
 4. The picture is honest: each spot shows what is uppermost there, and ink shows only on what was
    uppermost when the cat walked.
@@ -28,6 +26,8 @@ Sizes are on a page printed at full A4.
 - A print counts as under a sheet if that sheet alone hides between a third and two thirds of it, and
   its edge cuts through 4 mm of ink.
 - A print that runs off the desk, a gap in the trail and a shadow never count.
+- The first print of the walk never counts, on a sheet or under one. Like any other, it's drawn, keeps
+  overlaps and labels at a distance, and may be one of the five that show whole.
 - Each sheet in a clue shows at least 90 mm² within 12 mm of it, so that its pattern can be known.
   That includes paper with ink or a label on it.
 - A label is 9 mm across, with 2.5 mm of its sheet showing all around it.

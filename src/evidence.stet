@@ -37,6 +37,12 @@ pub type Sign =
 pub data Clue { earlier: Event, later: Event, sign: Sign, at: Point }
 
 pub fn gather(view: View, labels: [Label]) -> List<Clue> {
+  claim every clue in result {
+    if clue.earlier == Event.cat or clue.later == Event.cat {
+      any ink in view.prints { ink.step > 0 and identical(clue.at, ink.print.center) }
+    }
+  }
+
   var clues = List<Clue>()
   for upper, shown in view.sheets {
     for lower in 0..upper {
@@ -52,6 +58,10 @@ pub fn gather(view: View, labels: [Label]) -> List<Clue> {
 
 // Returns the clues that two sheets would give if they were alone on the desk.
 fn overlap_signs(lower: Sheet, upper: Sheet) -> List<Clue> {
+  claim every clue in result {
+    clue.earlier == Event.sheet(lower.letter) and clue.later == Event.sheet(upper.letter)
+  }
+
   (earlier, later) = (Event.sheet(lower.letter), Event.sheet(upper.letter))
   (below, above) = (lower.outline(), upper.outline())
   overlap = below.inside(above) else return []
@@ -101,6 +111,11 @@ fn intrudes(other: SheetView, spot: Point) -> Bool {
 }
 
 fn ink_clue(paper: SheetView, ink: PrintView) -> Clue? {
+  claim if result is some(clue) { ink.step > 0 and identical(clue.at, ink.print.center) }
+
+  // The first print almost touches the puddle, and can pass for a splash.
+  if ink.step == 0 { return none }
+
   at = ink.print.center
   if paper.sheet.outline().distance_to(at) > print_radius { return none }
   if desk().distance_to(at) > -print_radius or not is_recognizable(paper, at) { return none }

@@ -80,6 +80,17 @@ test "a print that runs off the desk doesn't count" {
   expect seen(with_print([square('A', 23.0, 50.0)], 1, 3.5, 50.0)) == ""
 }
 
+test "the first print is no clue, on a sheet or under one, but the second is" {
+  (cat_turn, clue) = each((1, "A<cat print_on"), (0, "cat<A print_under"))
+  print = Print { center: point(31.0, 50.0), angle: 0.0 }
+  pile = Pile { ..without_cat([base, square('B', 120.0, 120.0)]), cat_turn, prints: [print] }
+  expect seen(pile) == ""
+
+  // It makes no difference whether the first shows or is buried under B.
+  first = Print { center: point(each(50.0, 120.0), 120.0), angle: 0.0 }
+  expect seen(Pile { ..pile, prints: [first, print] }) == clue
+}
+
 // The next tests try each size in NOTES.md from just above and just below.
 
 test "an overlap needs 80 square millimeters" {

@@ -5,7 +5,8 @@ import ./pile { Pile, Print, Sheet, desk }
 // What shows of one sheet's paper and of its outline.
 pub data SheetView { sheet: Sheet, pieces: List<Polygon>, edges: List<Segment> }
 
-pub data PrintView { print: Print, pieces: List<Polygon> }
+// `step` is the print's place in the whole walk, from 0.
+pub data PrintView { print: Print, step: Size, pieces: List<Polygon> }
 
 // The sheets run from the bottom up. Prints that are wholly buried are left out.
 pub data View { sheets: List<SheetView>, prints: List<PrintView> }
@@ -13,6 +14,9 @@ pub data View { sheets: List<SheetView>, prints: List<PrintView> }
 pub fn View.new(pile: Pile) -> View {
   claim result.sheets.size == pile.sheets.size
   claim every layer, shown in result.sheets { identical(shown.sheet, pile.sheets[layer]) }
+  claim every shown in result.prints {
+    shown.step < pile.prints.size and identical(shown.print, pile.prints[shown.step])
+  }
 
   outlines = pile.sheets.map(sheet => sheet.outline())
   var sheets = List<SheetView>(), prints = List<PrintView>()
@@ -23,10 +27,10 @@ pub fn View.new(pile: Pile) -> View {
     sheets.push(SheetView { sheet, pieces: uncovered([outlines[layer]], covers), edges })
   }
 
-  for print in pile.prints {
+  for step, print in pile.prints {
     pads = print.pads().filter_map(pad => pad.inside(desk()))
     pieces = uncovered(pads, outlines[pile.cat_turn..])
-    if not pieces.is_empty() { prints.push(PrintView { print, pieces }) }
+    if not pieces.is_empty() { prints.push(PrintView { print, step, pieces }) }
   }
 
   View { sheets, prints }

@@ -15,14 +15,14 @@ KNOWN = [
     (1, 3, "C, Smudge, A, B", "c18d18b6298c", "97ce6a9ad573"),
     (1, 4, "C, D, Smudge, B, A", "f08fa8083a9a", "8623ea1e869d"),
     (1, 5, "D, C, A, E, Smudge, B", "9e44614976de", "382d2ab111ac"),
-    (1, 6, "E, D, B, A, Smudge, F, C", "78b9beaddad7", "0fc85b46b01b"),
+    (1, 6, "E, D, B, A, Smudge, F, C", "58209cb39e9f", "f297007c61ca"),
     (1, 7, "C, G, Smudge, E, F, A, D, B", "3a0db458e3d5", "1564179ddd6b"),
     (1, 8, "E, F, A, B, Smudge, G, C, D, H", "f3260c1eb107", "5e54ddcedb16"),
     (1, 9, "H, F, C, E, D, B, Smudge, I, G, A", "5d9bb1e80025", "5853f983840d"),
     (1, 10, "F, D, A, Smudge, I, C, E, J, H, G, B", "d991c3c1b425", "a944dad01a42"),
     (1, 11, "F, H, I, C, G, A, Smudge, B, J, D, K, E", "00262bc7b5e2", "3fd602befd29"),
     (1, 12, "A, I, D, B, Smudge, E, C, H, J, G, K, L, F", "7abe92c75337", "07c4e4434a4a"),
-    (0, 7, "E, G, Smudge, C, D, A, F, B", "355673c8a332", "98e8f0281edd"),
+    (0, 7, "E, G, Smudge, C, D, A, F, B", "3ac4b25b8156", "d668fd876665"),
     (42, 7, "F, C, A, Smudge, D, E, G, B", "60bcdf2958d6", "b41056f7c8e5"),
     (18446744073709551615, 7, "E, A, C, D, Smudge, F, B, G", "3b4ea7f8e224", "6a96837e3a87"),
 ]
