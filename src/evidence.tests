@@ -1,7 +1,7 @@
 import random
-import ./geometry { Polygon, heading, point }
+import ./geometry { heading, point }
 import ./pile { Pile, Print }
-import ./probe { around, clearance, covers, look }
+import ./probe { around, clearance, covers, ink_spots, is_ink, look, share, sunflower }
 import ./samples { any_pile, mid_walk, square, with_print, without_cat }
 
 const base = square('A', 50.0, 50.0)
@@ -167,25 +167,6 @@ test "a print doesn't count as under a sheet if another one nicks it too" {
   expect seen(with_print([base, square('B', 16.3, 50.0, 20.0)], 0, 31.0, 50.0))
     == "cat<A print_under"
   expect seen(with_print([base, square('B', 16.8, 50.0, 20.0)], 0, 31.0, 50.0)) == ""
-}
-
-fn is_ink(pads: [Polygon], spot: Point) -> Bool { pads.any(pad => pad.contains(spot)) }
-
-// Returns spots spread evenly over a print's ink.
-fn ink_spots(print: Print) -> List<Point> {
-  pads = print.pads()
-  sunflower(print.center, 6.5, 2000).filter(spot => is_ink(pads, spot))
-}
-
-// Returns spots spread evenly over a disk. Unlike a grid's, they don't line up with any edge.
-fn sunflower(center: Point, radius: F64, count: Size) -> List<Point> {
-  List.filled_by(count, i => {
-    center + heading(2.399963 * F64(i)) * (radius * ((F64(i) + 0.5) / F64(count)).sqrt())
-  })
-}
-
-fn share(spots: [Point], is_counted: fn(Point) -> Bool) -> F64 {
-  F64(spots.count(is_counted)) / F64(spots.size)
 }
 
 test "a print that slides over an edge counts for just the shares and the cut in NOTES.md" {

@@ -1,4 +1,5 @@
 import ./maker { SheetCount, make }
+import ./probe { clean_paper }
 import ./samples { sandwich, square, without_cat }
 
 fn sample() -> Puzzle { Puzzle.of(sandwich()) else panic("it was refused") }
@@ -32,4 +33,16 @@ test "no step rests on the splash beside the puddle" {
   (seed, count) = each((27, 7), (1000, 4))
   puzzle = made(u64(seed), count)
   expect reasons(puzzle).filter(clue => clue.at == puzzle.pile.prints[0].center).map(explain) == []
+}
+
+test "no step needs a sheet whose pattern is lost under ink or a label" {
+  set_time_limit(120s)
+  (seed, count) = each((4572, 7), (1043, 9))
+  puzzle = made(u64(seed), count)
+  for clue in reasons(puzzle) {
+    for event in [clue.earlier, clue.later] {
+      :sheet(letter) = event else continue
+      expect clean_paper(puzzle.pile, puzzle.labels, letter, clue.at) > 88.0
+    }
+  }
 }

@@ -1,6 +1,8 @@
 // A slow model of the desk, which looks at one spot at a time and cuts no polygons.
-import ./geometry { Point, point }
-import ./pile { Pile, Sheet }
+import math { pi }
+import ./geometry { Point, Polygon, heading, point }
+import ./labels { Label }
+import ./pile { Pile, Print, Sheet }
 
 pub fn covers(sheet: Sheet, spot: Point) -> Bool {
   (x, y) = (spot.x - sheet.center.x, spot.y - sheet.center.y)
@@ -60,4 +62,34 @@ pub fn look(pile: Pile, spot: Point) -> Seen {
   }
 
   seen
+}
+
+pub fn is_ink(pads: [Polygon], spot: Point) -> Bool { pads.any(pad => pad.contains(spot)) }
+
+// Returns spots spread evenly over a print's ink.
+pub fn ink_spots(print: Print) -> List<Point> {
+  pads = print.pads()
+  sunflower(print.center, 6.5, 2000).filter(spot => is_ink(pads, spot))
+}
+
+// Returns spots spread evenly over a disk. Unlike a grid's, they don't line up with any edge.
+pub fn sunflower(center: Point, radius: F64, count: Size) -> List<Point> {
+  List.filled_by(count, i => {
+    center + heading(2.399963 * F64(i)) * (radius * ((F64(i) + 0.5) / F64(count)).sqrt())
+  })
+}
+
+pub fn share(spots: [Point], is_counted: fn(Point) -> Bool) -> F64 {
+  F64(spots.count(is_counted)) / F64(spots.size)
+}
+
+// Returns how much of a sheet shows within 12 mm, with no ink or label on it. It counts spots, so
+// it may be off by 2 square millimeters.
+pub fn clean_paper(pile: Pile, labels: [Label], letter: Char, center: Point) -> F64 {
+  clean = share(sunflower(center, 12.0, 3000), spot => {
+    labels.all(label => (label.at - spot).length() > 4.5)
+      and look(pile, spot) == Seen { letter, is_inky: false }
+  })
+
+  clean * pi * 12.0 * 12.0
 }
