@@ -1,8 +1,8 @@
 import random
 import ./geometry { heading, point }
 import ./pile { Pile, Print }
-import ./probe { around, clearance, covers, ink_spots, is_ink, look, share, sunflower }
-import ./samples { any_pile, mid_walk, square, with_print, without_cat }
+import ./probe { around, clean_paper, clearance, covers, ink_spots, is_ink, look, share, sunflower }
+import ./samples { any_labels, any_pile, mid_walk, square, with_print, without_cat }
 
 const base = square('A', 50.0, 50.0)
 const offset = square('B', 80.0, 80.0)  // Its corner is on A, at (60, 60).
@@ -248,4 +248,20 @@ test "coming first costs a print its own clues, and changes no other clue" (seed
   pile = any_pile(edit rng)
   if_not_first = gather(View(Pile { ..pile, prints: mid_walk(pile.prints) }), [])
   expect gather(View(pile), []) == if_not_first.filter(clue => clue.at != pile.prints[0].center)
+}
+
+test "a replay finds 90 square millimeters of clean paper on each sheet of every clue" (seed: u32) {
+  set_time_limit(120s)
+  var rng = random.new(seed)
+  var pile = any_pile(edit rng)
+
+  // Narrow sheets put many more clues near the limit.
+  for edit sheet in pile.sheets { sheet.width *= 0.1 + 0.9 * rng.float() }
+  labels = any_labels(edit rng, pile)
+  for clue in gather(View(pile), labels) {
+    for event in [clue.earlier, clue.later] {
+      :sheet(letter) = event else continue
+      expect clean_paper(pile, labels, letter, clue.at) > 88.0
+    }
+  }
 }

@@ -1,7 +1,9 @@
 // Hand-made and random piles for the tests.
 import random
-import ./geometry { Point, point }
+import ./geometry { Point, distance, point }
+import ./labels { Label }
 import ./pile { Pile, Print, Sheet }
+import ./probe { clearance }
 
 const spill = point(16.0, 16.0)
 
@@ -41,4 +43,21 @@ pub fn any_pile(edit rng: random.Rng) -> Pile {
   }
 
   pile
+}
+
+// Labels the sheets that have room, wherever the disc is on its own paper and clear of ink.
+pub fn any_labels(edit rng: random.Rng, pile: Pile) -> List<Label> {
+  var labels = List<Label>()
+  for layer, sheet in pile.sheets {
+    spots = List.filled_by(200, _ => any_spot(edit rng))
+    at = spots.first_where(spot => {
+      clearance(sheet, spot) < -4.5
+        and pile.sheets[layer + 1..].all(later => clearance(later, spot) > 4.5)
+        and pile.prints.all(print => distance(print.center, spot) > 4.5 + 6.2)
+    }) else continue
+
+    labels.push(Label { letter: sheet.letter, at })
+  }
+
+  labels
 }

@@ -4,6 +4,7 @@
 This shares no code with the program. Like a reader, it only asks what shows at a spot.
 """
 import cmath
+import collections
 import functools
 import math
 import os
@@ -13,6 +14,10 @@ import xml.etree.ElementTree as xml
 
 CAT = "Smudge"
 DEGREES = range(0, 360, 3)
+
+# Areas are counted in dots of this size, which may be off by SLACK square millimeters.
+DOT_WIDTH, DOT_HEIGHT = 0.005, 0.02
+SLACK = 0.25
 
 
 def numbers(text):
@@ -42,6 +47,29 @@ def contains(polygon, spot):
 def bounds(polygon):
     xs, ys = [corner.real for corner in polygon], [corner.imag for corner in polygon]
     return min(xs), max(xs), min(ys), max(ys)
+
+
+def disc(center, radius):
+    return [center + polar(radius, angle) for angle in DEGREES]
+
+
+def dots(pieces, center):
+    """Returns the dots that convex pieces cover in a 24 mm square, as a number's bits for each row."""
+    rows = collections.defaultdict(int)
+    for piece in pieces:
+        crossings = collections.defaultdict(list)
+        for a, b in edges([corner - center + 12 + 12j for corner in piece]):
+            top, bottom = max(min(a.imag, b.imag), 0), min(max(a.imag, b.imag), 24)
+            for row in range(math.ceil(top / DOT_HEIGHT), math.ceil(bottom / DOT_HEIGHT)):
+                x = (a + (b - a) * (row * DOT_HEIGHT - a.imag) / (b - a).imag).real
+                crossings[row].append(round(min(max(x, 0), 24) / DOT_WIDTH))
+        for row, columns in crossings.items():
+            rows[row] |= (1 << max(columns)) - (1 << min(columns))
+    return rows
+
+
+def area(rows):
+    return sum(row.bit_count() for row in rows) * DOT_WIDTH * DOT_HEIGHT
 
 
 class Page:
@@ -83,6 +111,13 @@ class Page:
     def is_inky(self, spot):
         return any(abs(piece[0] - spot) < 7 and contains(piece, spot) for piece in self.ink)
 
+    def clean_paper(self, pattern, spot):
+        """Returns how much of a pattern shows within 12 mm, with no ink or label on it."""
+        marks = self.ink + [disc(label, 4.5) for label in self.labels.values()]
+        paper, marked = dots(self.papers[pattern], spot), dots(marks, spot)
+        near = dots([disc(spot, 12)], spot)
+        return area(near[row] & paper[row] & ~marked[row] for row in near)
+
 
 def read_labels(page):
     """Returns each pattern's letter. A label has to be ringed by clean paper of one pattern."""
@@ -122,7 +157,9 @@ def overlap_clues(page):
             for lower, bottom in fan.items():
                 is_corner = abs(top - 90) <= 3 and abs(bottom - 270) <= 3
                 is_crossing = abs(top - 180) <= 3 and 6 <= abs(bottom - 90) <= 63
-                if is_corner or is_crossing:
+                if (is_corner or is_crossing) and all(
+                    page.clean_paper(pattern, corner) > 90 - SLACK for pattern in (lower, upper)
+                ):
                     yield lower, upper
 
 

@@ -3,7 +3,7 @@
 import re
 
 from replay import CASES, history, make, position, words
-from solve_pages import CAT, Page, contains, read_labels, wedges
+from solve_pages import CAT, SLACK, Page, contains, read_labels, wedges
 
 RING, BADGE = 7, 4.2
 
@@ -28,6 +28,7 @@ class Reader:
     def __init__(self, events):
         self.page = Page("puzzle.svg")
         self.letters = read_labels(self.page)
+        self.patterns = {letter: pattern for pattern, letter in self.letters.items()}
         [self.trail] = [event.shapes for event in events if event.name == CAT]
 
     def fan(self, center):
@@ -82,6 +83,9 @@ def check(key):
         assert RING < abs(ring - badges[number]) < RING + BADGE, f"{number} is off its ring"
         assert reader.sees(sentence, ring), (number, sentence)
         assert abs(ring - reader.page.first_print) > RING, f"{number} rings the first print"
+        for letter in set(named) - {CAT}:
+            clean = reader.page.clean_paper(reader.patterns[letter], ring)
+            assert clean > 90 - SLACK, f"{letter} shows {clean:.1f} mm² of clean paper at {number}"
 
 
 if __name__ == "__main__":
