@@ -1,16 +1,13 @@
 # Notes
 
 ## Open questions
-- Should paper under ink count toward the 90 mm² that a sheet has to show at a clue? It does now. So
-  about one 7-sheet puzzle in 85 needs a clue with less clean paper than that. `--seed 4572` has
-  63 mm² at step 4.
 - Should an overlap have to be 6 mm from the puddle, as it is from a print? Nothing makes it so, but
   none of 66,000 puzzles had a clue that near.
 
 ## Rules that must always hold
 1. What I can see allows exactly one order, including the cat's turn, and it's the one in the key.
 2. I never need an overlap or a print that is buried, or too small to notice. Nor do I need the
-   first print.
+   first print, or a sheet that shows too little clean pattern to know it by.
 3. Every sheet shows its whole label, on its own paper and clear of ink.
 4. The picture is honest: each spot shows what is uppermost there, and ink shows only on what was
    uppermost when the cat walked.
@@ -28,8 +25,8 @@ Sizes are on a page printed at full A4.
 - A print that runs off the desk, a gap in the trail and a shadow never count.
 - The first print of the walk never counts, on a sheet or under one. Like any other, it's drawn, keeps
   overlaps and labels at a distance, and may be one of the five that show whole.
-- Each sheet in a clue shows at least 90 mm² within 12 mm of it, so that its pattern can be known.
-  That includes paper with ink or a label on it.
+- Each sheet in a clue of any kind shows at least 90 mm² of clean paper within 12 mm of it, so that
+  its pattern can be known. Paper under ink or under a label's 9 mm disc isn't clean.
 - A label is 9 mm across, with 2.5 mm of its sheet showing all around it.
 - Every sheet lies wholly on the desk, clear of the ink bottle, and has its own pattern and color.
 - Sheets that overlap are turned at least 9° from each other.

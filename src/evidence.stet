@@ -2,7 +2,7 @@
 //
 // Two sheets that merely meet along a line aren't a clue, since that line could be the edge of
 // either. The reader has to see a corner, or one edge running on where another one stops.
-import ./geometry { Point, Segment, distance, oval, total_area }
+import ./geometry { Disc, Point, Segment, distance, total_area }
 import ./labels { Label, label_radius }
 import ./pile { Event, Sheet, desk, print_radius }
 import ./view { PrintView, SheetView, View }
@@ -18,7 +18,7 @@ pub const clear_radius = 6.0
 const min_crossing_degrees = 30.0
 const max_crossing_degrees = 80.0
 
-// To know a sheet by its pattern, the reader needs this much of it near the clue.
+// To know a sheet by its pattern, the reader needs this much clean paper near the clue.
 const min_patch_area = 90.0
 const patch_radius = 12.0
 
@@ -36,7 +36,22 @@ pub type Sign =
 
 pub data Clue { earlier: Event, later: Event, sign: Sign, at: Point }
 
+// If the event is a sheet, it shows 90 square millimeters of clean paper within 12 mm of the spot.
+// The sizes are written out, so that a slip in a constant breaks the proof.
+spec fn is_known_at(view: View, labels: [Label], event: Event, spot: Point) -> Bool {
+  event == Event.cat or any paper in view.sheets {
+    event == Event.sheet(paper.sheet.letter)
+      and clean_area(view, labels, paper, Disc { center: spot, radius: 12.0 }) >= 90.0
+  }
+}
+
+spec fn are_sheets_known(view: View, labels: [Label], clue: Clue) -> Bool {
+  is_known_at(view, labels, clue.earlier, clue.at)
+    and is_known_at(view, labels, clue.later, clue.at)
+}
+
 pub fn gather(view: View, labels: [Label]) -> List<Clue> {
+  claim every clue in result { are_sheets_known(view, labels, clue) }
   claim every clue in result {
     if clue.earlier == Event.cat or clue.later == Event.cat {
       any ink in view.prints { ink.step > 0 and identical(clue.at, ink.print.center) }
@@ -45,12 +60,17 @@ pub fn gather(view: View, labels: [Label]) -> List<Clue> {
 
   var clues = List<Clue>()
   for upper, shown in view.sheets {
+    invariant every clue in clues { are_sheets_known(view, labels, clue) }
+
     for lower in 0..upper {
+      invariant every clue in clues { are_sheets_known(view, labels, clue) }
+
       found = overlap_signs(view.sheets[lower].sheet, shown.sheet)
       clues += found.filter(clue => is_in_plain_sight(view, labels, lower, upper, clue.at))
     }
 
-    clues += view.prints.filter_map(print => ink_clue(shown, print))
+    inked = view.prints.filter_map(print => ink_clue(shown, print))
+    clues += inked.filter(clue => is_recognizable(view, labels, shown, clue.at))
   }
 
   clues
@@ -91,18 +111,42 @@ fn bold_crossing(a: Segment, b: Segment) -> Point? {
 
 // Whether two layers can be made out around a spot, with no label, print or third sheet in the way.
 fn is_in_plain_sight(view: View, labels: [Label], lower: Size, upper: Size, spot: Point) -> Bool {
+  claim if result {
+    is_recognizable(view, labels, view.sheets[lower], spot)
+      and is_recognizable(view, labels, view.sheets[upper], spot)
+  }
+
   for layer in lower + 1..view.sheets.size {
     if layer != upper and intrudes(view.sheets[layer], spot) { return false }
   }
 
   labels.all(label => distance(label.at, spot) >= clear_radius + label_radius)
     and view.prints.all(shown => distance(shown.print.center, spot) >= clear_radius + print_radius)
-    and is_recognizable(view.sheets[lower], spot)
-    and is_recognizable(view.sheets[upper], spot)
+    and is_recognizable(view, labels, view.sheets[lower], spot)
+    and is_recognizable(view, labels, view.sheets[upper], spot)
 }
 
-fn is_recognizable(paper: SheetView, spot: Point) -> Bool {
-  paper.area_shown_of([oval(spot, 2.0 * patch_radius, 2.0 * patch_radius)]) >= min_patch_area
+fn is_recognizable(view: View, labels: [Label], paper: SheetView, spot: Point) -> Bool {
+  claim result == (clean_area(view, labels, paper, Disc { center: spot, radius: 12.0 }) >= 90.0)
+
+  clean_area(view, labels, paper, Disc { center: spot, radius: patch_radius }) >= min_patch_area
+}
+
+// Returns how much of a sheet shows in a patch, with no ink or label on it. Nothing is subtracted
+// twice, since a walk's prints don't touch, and a label is on its own sheet and clear of ink.
+fn clean_area(view: View, labels: [Label], paper: SheetView, patch: Disc) -> F64 {
+  var area = patch.area_of(paper.pieces)
+  for ink in view.prints {
+    if distance(ink.print.center, patch.center) < patch.radius + print_radius {
+      area -= patch.area_of(paper.parts_shown_of(ink.pieces))
+    }
+  }
+
+  if labels.first_where(label => label.letter == paper.sheet.letter) is some(own) {
+    area -= patch.area_shared_with(Disc { center: own.at, radius: label_radius })
+  }
+
+  area
 }
 
 fn intrudes(other: SheetView, spot: Point) -> Bool {
@@ -112,13 +156,18 @@ fn intrudes(other: SheetView, spot: Point) -> Bool {
 
 fn ink_clue(paper: SheetView, ink: PrintView) -> Clue? {
   claim if result is some(clue) { ink.step > 0 and identical(clue.at, ink.print.center) }
+  claim if result is some(clue) {
+    every event in [clue.earlier, clue.later] {
+      event == Event.cat or event == Event.sheet(paper.sheet.letter)
+    }
+  }
 
   // The first print almost touches the puddle, and can pass for a splash.
   if ink.step == 0 { return none }
 
   at = ink.print.center
   if paper.sheet.outline().distance_to(at) > print_radius { return none }
-  if desk().distance_to(at) > -print_radius or not is_recognizable(paper, at) { return none }
+  if desk().distance_to(at) > -print_radius { return none }
 
   pads = ink.print.pads()
   noticeable = min_ink_share * total_area(pads)

@@ -2,7 +2,7 @@ import random
 import ./geometry { heading, point }
 import ./pile { Pile, Print }
 import ./probe { around, clean_paper, clearance, covers, ink_spots, is_ink, look, share, sunflower }
-import ./samples { any_labels, any_pile, mid_walk, square, with_print, without_cat }
+import ./samples { any_labels, any_pile, any_spot, mid_walk, square, with_print, without_cat }
 
 const base = square('A', 50.0, 50.0)
 const offset = square('B', 80.0, 80.0)  // Its corner is on A, at (60, 60).
@@ -140,14 +140,38 @@ test "a sheet is known by 90 square millimeters within 12 mm" {
   (width, height, is_known) =
     each((9.4, 9.4, false), (9.6, 9.6, true), (3.7, 60.0, false), (3.9, 60.0, true))
   view = View(without_cat([Sheet { ..base, width, height }]))
-  expect is_recognizable(view.sheets[0], base.center) == is_known
+  expect is_recognizable(view, [], view.sheets[0], base.center) == is_known
 }
 
 test "the lower sheet has to be known too, and so does one with a print on it" {
   // B leaves only a corner of A showing, which narrows to 45° where their edges cross.
   expect seen(without_cat([base, square('B', 75.0, 75.0, 100.0, degrees: 45.0)])) == ""
-  expect seen(with_print([square('A', 50.0, 50.0, 9.4)], 1, 50.0, 50.0)) == ""
-  expect seen(with_print([square('A', 50.0, 50.0, 9.6)], 1, 50.0, 50.0)) == "A<cat print_on"
+
+  // A print's ink takes 49.4 square millimeters, of 139.2 and then of 141.6.
+  expect seen(with_print([square('A', 50.0, 50.0, 11.8)], 1, 50.0, 50.0)) == ""
+  expect seen(with_print([square('A', 50.0, 50.0, 11.9)], 1, 50.0, 50.0)) == "A<cat print_on"
+}
+
+test "a label or a print that's well clear of a corner can still hide too much of its sheet" {
+  // B shows 113 square millimeters at its corner, so it can spare 23.
+  (label_gap, print_gap, is_known) = each((12.6, 12.25, false), (12.9, 15.5, true))
+  (corner, inward) = (point(60.0, 60.0), F64(45).to_radians())
+  bare = without_cat([base, offset])
+  label = Label { letter: 'B', at: corner + heading(inward) * label_gap }
+  expect seen(bare, [label]).contains("A<B") == is_known
+
+  prints = [-0.53, 0.53].map(turn => {
+    Print { center: corner + heading(inward + turn) * print_gap, angle: inward }
+  })
+
+  expect seen(Pile { ..bare, prints }).contains("A<B") == is_known
+}
+
+test "a sheet that hides part of a print has to be known in spite of its label" {
+  // The strip shows 126 square millimeters near the print.
+  pile = with_print([Sheet { ..base, height: 10.0 }], 0, 31.0, 50.0)
+  (x, expected) = each((41.5, ""), (42.5, "cat<A print_under"))
+  expect seen(pile, [Label { letter: 'A', at: point(x, 50.0) }]) == expected
 }
 
 test "a print counts only if it's wholly on the desk" {
@@ -263,5 +287,25 @@ test "a replay finds 90 square millimeters of clean paper on each sheet of every
       :sheet(letter) = event else continue
       expect clean_paper(pile, labels, letter, clue.at) > 88.0
     }
+  }
+}
+
+test "clean paper measures what a replay finds" (seed: u32) {
+  set_time_limit(120s)
+  var rng = random.new(seed)
+  var pile = any_pile(edit rng)
+
+  // The cat never treads on its own prints.
+  for print in replace(edit pile.prints, []) {
+    if pile.prints.all(other => distance(other.center, print.center) > 12.4) {
+      pile.prints.push(print)
+    }
+  }
+
+  (view, labels) = (View(pile), any_labels(edit rng, pile))
+  for paper in view.sheets {
+    patch = Disc { center: paper.sheet.center.mix(any_spot(edit rng), 0.3), radius: 12.0 }
+    replayed = clean_paper(pile, labels, paper.sheet.letter, patch.center)
+    expect (clean_area(view, labels, paper, patch) - replayed).abs() < 2.0
   }
 }

@@ -164,3 +164,40 @@ pub fn Polygon.outside(self, cover: Polygon) -> List<Polygon> {
 
   pieces
 }
+
+// A true circle, for measuring. An oval's straight sides would leave out 1.6% of it.
+pub data Disc { center: Point, radius: F64 }
+
+// Returns how much of `pieces` lies in the disc.
+pub fn Disc.area_of(self, pieces: [Polygon]) -> F64 {
+  pieces.sum(piece => piece.edges().sum(edge => @area_swept_by(edge)))
+}
+
+// Returns the signed area that the disc shares with the triangle from its center to an edge. That's
+// a triangle where the edge is inside the disc, and a sector for each end that sticks out.
+fn Disc.area_swept_by(self, edge: Segment) -> F64 {
+  (from, to, way) = (edge.from - @center, edge.to - @center, edge.direction())
+  half_chord = max(@radius.powi(2) - from.cross(way).powi(2), 0.0).sqrt()
+
+  // Each is measured from its own end, or rounding would give a sector to an end at the center.
+  enters = from + way * (-from.dot(way) - half_chord).clamp(0.0, edge.length())
+  leaves = to - way * (to.dot(way) - half_chord).clamp(0.0, edge.length())
+  sectors = angle_between(from, enters) + angle_between(leaves, to)
+  (enters.cross(leaves) + sectors * @radius.powi(2)) / 2.0
+}
+
+fn angle_between(a: Point, b: Point) -> F64 { a.cross(b).atan2(a.dot(b)) }
+
+pub fn Disc.area_shared_with(self, other: Disc) -> F64 {
+  require self != other
+
+  @cap_inside(other) + other.cap_inside(self)
+}
+
+// Returns the area beyond the chord where two rims cross, or all or nothing if they don't.
+fn Disc.cap_inside(self, other: Disc) -> F64 {
+  gap = distance(@center, other.center)
+  cosine = (gap.powi(2) + @radius.powi(2) - other.radius.powi(2)) / (2.0 * gap * @radius)
+  angle = 2.0 * cosine.clamp(-1.0, 1.0).acos()
+  (angle - angle.sin()) * @radius.powi(2) / 2.0
+}

@@ -52,3 +52,36 @@ test "an uncovered spot is in exactly one piece" (lower: Card, upper: Card, x: S
   expected = if paper.contains(spot) and not cover.contains(spot) { 1 } else { 0 }
   expect paper.outside(cover).count(piece => piece.contains(spot)) == expected
 }
+
+test "a disc is measured from a square's middle, edge and corner, and from outside it" {
+  (x, y, share) = each((0.0, 0.0, 1.0), (5.0, 0.0, 0.5), (5.0, 5.0, 0.25), (7.0, 0.0, 0.0))
+  angle = F64(each(0..7))
+  disc = Disc { center: point(x, y).rotate(heading(angle)), radius: 2.0 }
+  expect is_near(disc.area_of([rectangle(point(0.0, 0.0), 10.0, 10.0, angle)]), share * 2.0 * tau)
+}
+
+fn area_in_oval(shape: Polygon, center: Point, radius: F64) -> F64 {
+  shape.inside(oval(center, 2.0 * radius, 2.0 * radius))?.area() else 0.0
+}
+
+// An oval that's this much larger than a disc goes all around it.
+const around = 1.013
+
+test "a disc holds more than the oval in it, and less than one around it" (
+  card: Card,
+  x: Step,
+  size: Step,
+) {
+  (center, radius) = (point(F64(x), 3.0), F64(size + 1) / 2.0)
+  area = Disc { center, radius }.area_of([card.shape()])
+  expect area > area_in_oval(card.shape(), center, radius) - 1e-6
+  expect area < area_in_oval(card.shape(), center, around * radius) + 1e-6
+}
+
+test "two discs share all of the smaller one, a lens or nothing" {
+  // At a gap of 5 the rims cross squarely, so the lens is two sectors less a kite of 3 by 4.
+  lens = 9.0 * F64(4).atan2(3.0) + 16.0 * F64(3).atan2(4.0) - 12.0
+  (gap, area) = each((0.0, 4.5 * tau), (1.0, 4.5 * tau), (5.0, lens), (7.0, 0.0), (9.0, 0.0))
+  small = Disc { center: point(gap, 0.0), radius: 3.0 }
+  expect is_near(small.area_shared_with(Disc { center: point(0.0, 0.0), radius: 4.0 }), area)
+}

@@ -44,7 +44,11 @@ pub fn uncovered(take shapes: List<Polygon>, covers: [Polygon]) -> List<Polygon>
 
 pub fn SheetView.shows_at(self, spot: Point) -> Bool { @pieces.any(piece => piece.contains(spot)) }
 
-// Returns how much of `shapes` lies where this sheet shows.
+// Returns the parts of `shapes` that lie where this sheet shows.
+pub fn SheetView.parts_shown_of(self, shapes: [Polygon]) -> List<Polygon> {
+  @pieces.flat_map(piece => shapes.filter_map(shape => shape.inside(piece)))
+}
+
 pub fn SheetView.area_shown_of(self, shapes: [Polygon]) -> F64 {
-  @pieces.sum(piece => total_area(shapes.filter_map(shape => shape.inside(piece))))
+  total_area(@parts_shown_of(shapes))
 }
