@@ -1,6 +1,7 @@
 import ./maker { SheetCount, make }
+import ./pile { Pile, Print }
 import ./probe { clean_paper }
-import ./samples { sandwich, square, without_cat }
+import ./samples { mid_walk, sandwich, square, without_cat }
 
 fn sample() -> Puzzle { Puzzle.of(sandwich()) else panic("it was refused") }
 
@@ -17,6 +18,19 @@ test "an overlap's sentence names the upper sheet first" {
   )
   puzzle = Puzzle.of(without_cat([square('B', 50.0, 50.0), upper])) else panic("it was refused")
   expect reasons(puzzle).map(explain) == [sentence]
+}
+
+// Returns where the key rings a print on a lone sheet, which runs from 30 to 110 each way.
+fn ringed_of(centers: [Point]) -> Point {
+  prints = mid_walk(centers.map(center => Print { center, angle: 0.0 }))
+  pile = Pile { ..without_cat([square('A', 70.0, 70.0, 80.0)]), prints }
+  reasons(Puzzle.of(pile) else panic("it was refused"))[0].at
+}
+
+test "the key rings a whole print, and not the toes that reached the sheet first" {
+  (toes, whole) = (point(29.0, 50.0), point(41.0, 58.0))
+  expect ringed_of([toes]) == toes
+  expect ringed_of([toes, whole]) == whole
 }
 
 test "each stage shows only what has happened by then" {
