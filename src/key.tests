@@ -1,3 +1,5 @@
+import random
+import ./geometry { rectangle, total_area }
 import ./maker { SheetCount, make }
 import ./pile { Pile, Print }
 import ./probe { clean_paper }
@@ -31,6 +33,22 @@ test "the key rings a whole print, and not the toes that reached the sheet first
   (toes, whole) = (point(29.0, 50.0), point(41.0, 58.0))
   expect ringed_of([toes]) == toes
   expect ringed_of([toes, whole]) == whole
+}
+
+test "the key rings the earliest print within 0.1 square millimeters of the inkiest" (seed: u32) {
+  var rng = random.new(seed)
+
+  // The cat walks down the left edge. Its heel sticks out by up to 0.3 mm, for near ties, or by
+  // more.
+  overhang = each(0.3, 4.0)
+  centers = List.filled_by(5, step => point(34.6 - overhang * rng.float(), 40.0 + 14.0 * F64(step)))
+  paper = rectangle(point(70.0, 70.0), 80.0, 80.0)
+  inks = centers.map(center => {
+    total_area(Print { center, angle: 0.0 }.pads().filter_map(pad => pad.inside(paper)))
+  })
+
+  most = inks.max() else panic("no prints")
+  expect centers.find(ringed_of(centers)) == inks.find_where(ink => most - ink <= 0.1)
 }
 
 test "each stage shows only what has happened by then" {

@@ -2,13 +2,16 @@
 """Follows each sentence of the key to the ring nearest its number, and looks there in the puzzle."""
 import re
 
-from replay import CASES, history, make, position, words
-from solve_pages import CAT, SLACK, Page, contains, read_labels, wedges
+from replay import CASES, ROUNDING, history, make, middle, position, words
+from solve_pages import CAT, SLACK, Page, contains, edges, read_labels, wedges
 
 RING, BADGE = 7, 4.2
 
 # A third of a print, less what counting spots may miss.
 NOTICEABLE = 0.31
+
+# A whole print's ink in square millimeters, and how far the file's rounding may move such an area.
+WHOLE_PRINT, INK_SLACK = 49.43, 0.04
 
 
 def circles(parent, radius):
@@ -22,6 +25,24 @@ def sentences(key):
         assert words(badge) == str(number)
         assert abs(position(badge).imag - float(sentence.get("y"))) < 2
     return [words(sentence) for _, sentence in rows]
+
+
+def cross(a, b):
+    return (a.conjugate() * b).imag
+
+
+def shared_area(shape, window):
+    """Both are convex, and run clockwise."""
+    for a, b in edges(window):
+        kept = []
+        for p, q in edges(shape):
+            start, end = cross(b - a, p - a), cross(b - a, q - a)
+            if start >= 0:
+                kept.append(p)
+            if (start < 0) != (end < 0):
+                kept.append(p + (q - p) * start / (start - end))
+        shape = kept
+    return sum(cross(p, q) for p, q in edges(shape)) / 2
 
 
 class Reader:
@@ -42,6 +63,37 @@ class Reader:
         grid = [center + complex(x, y) / 5 for x in range(-35, 35) for y in range(-35, 35)]
         spots = [spot for spot in grid if any(contains(pad, spot) for pad in pads)]
         return [(self.letters.get(self.page.pattern_at(s)), self.page.is_inky(s)) for s in spots]
+
+    def walk(self):
+        """Returns the middle of each print whose heel is on the desk, in order."""
+        heels = [pad for pad in self.trail if len(pad) == 20 and shared_area(pad, pad) > 24.7]
+        return [middle(heel) + 2.1 * (heel[0] - heel[10]) / 5 for heel in heels]
+
+    def ink_on(self, letter, center):
+        pads = [pad for pad in self.trail if abs(middle(pad) - center) < 6.2]
+        pieces = self.page.papers[self.patterns[letter]]
+        return sum(shared_area(piece, pad) for piece in pieces for pad in pads)
+
+    def prints_on(self, letter, doubt):
+        """Returns each print that counts, and its ink. `doubt` is 1 to let in close calls, or -1."""
+        return {
+            at: ink
+            for at in self.walk()
+            if abs(at - self.page.first_print) > RING
+            and min(at.real, at.imag, 186 - at.real, 170 - at.imag) + doubt * ROUNDING > 6.2
+            and (ink := self.ink_on(letter, at)) + doubt * INK_SLACK > WHOLE_PRINT / 3
+            and self.page.clean_paper(self.patterns[letter], at) + doubt * SLACK > 90
+        }
+
+    def check_best_print(self, letter, ring):
+        possible, certain = self.prints_on(letter, 1), self.prints_on(letter, -1)
+        walk = list(possible)
+        [step] = [step for step, at in enumerate(walk) if abs(at - ring) < ROUNDING]
+        ringed, most = possible[walk[step]], max(possible.values())
+        for at, ink in certain.items():
+            assert ink - ringed < 0.1 + INK_SLACK, f"{ringed:.2f} mm² is ringed, and not {ink:.2f}"
+            if at in walk[:step]:
+                assert most - ink > 0.1 - INK_SLACK, f"an earlier print on {letter} is as good"
 
     def sees(self, sentence, center):
         """Whether the sentence is true of what shows inside a ring."""
@@ -75,7 +127,7 @@ def check(key):
     assert sorted(badges) == list(range(2, len(order) + 1))
 
     reader = Reader(events)
-    assert reader.print_at(reader.page.first_print), "the first print isn't where it's looked for"
+    assert abs(middle(reader.trail[0]) - reader.page.first_print) < 6.2, "the first print has moved"
     for number, sentence in enumerate(steps, 2):
         named = re.findall(rf"\b(?:[A-L]|{CAT})\b", sentence.replace("of a print", CAT))
         assert named == [order[number - 1], order[number - 2]], (sentence, order)
@@ -86,6 +138,8 @@ def check(key):
         for letter in set(named) - {CAT}:
             clean = reader.page.clean_paper(reader.patterns[letter], ring)
             assert clean > 90 - SLACK, f"{letter} shows {clean:.1f} mm² of clean paper at {number}"
+        if named[0] == CAT:
+            reader.check_best_print(named[1], ring)
 
 
 if __name__ == "__main__":
