@@ -36,6 +36,8 @@ Sizes are on a page printed at full A4.
 - The letters are shuffled, and never run A, B, C or spell one of a few rude words.
 - The puzzle's file lists the sheets alphabetically, and draws nothing that's buried. It may cut its
   pieces along buried edges.
+- For a print on a sheet, the key rings the one that shows the most ink there, of those that count.
+  Prints within 0.1 mm² of the most are tied, and the earliest in the walk wins.
 - In the key, a number touches its own ring. If there's room, it's no nearer to another ring and
   hides no label. A print that's the clue for two steps has both numbers on one ring.
 - Existing files are replaced. If the key would go to the same file or stream as the puzzle, the

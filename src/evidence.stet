@@ -34,7 +34,13 @@ pub type Sign =
   | print_on     // A print is on the sheet.
   | print_under  // The sheet hides part of a print.
 
-pub data Clue { earlier: Event, later: Event, sign: Sign, at: Point }
+pub data Clue {
+  earlier: Event,
+  later: Event,
+  sign: Sign,
+  at: Point,
+  ink_area: F64 = 0.0,  // How much of a print shows on the sheet. Only `print_on` has any.
+}
 
 // If the event is a sheet, it shows 90 square millimeters of clean paper within 12 mm of the spot.
 // The sizes are written out, so that a slip in a constant breaks the proof.
@@ -172,12 +178,13 @@ fn ink_clue(paper: SheetView, ink: PrintView) -> Clue? {
   pads = ink.print.pads()
   noticeable = min_ink_share * total_area(pads)
   sheet = Event.sheet(paper.sheet.letter)
-  if paper.area_shown_of(ink.pieces) >= noticeable {
-    return Clue { earlier: sheet, later: :cat, sign: :print_on, at }
+  ink_area = paper.area_shown_of(ink.pieces)
+  if ink_area >= noticeable {
+    return Clue { earlier: sheet, later: :cat, sign: :print_on, at, ink_area }
   }
 
   // The reader sees some of the print, and clean paper where the rest of it should be.
-  missing = paper.area_shown_of(pads) - paper.area_shown_of(ink.pieces)
+  missing = paper.area_shown_of(pads) - ink_area
   showing = total_area(ink.pieces)
   if missing < noticeable or showing < noticeable { return none }
 

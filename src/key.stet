@@ -4,7 +4,6 @@ import ./evidence { Clue, clear_radius }
 import ./geometry { Point, distance, heading, point }
 import ./labels { Label, label_radius }
 import ./layout { centered, document, draw_cat, line, margin, page_width, placed }
-import ./order { clue_between }
 import ./picture { draw_desk, draw_label, polygons_path }
 import ./pile { Event, desk, desk_height, desk_width }
 import ./puzzle { Puzzle, cat_walks_partway }
@@ -12,6 +11,9 @@ import ./puzzle { Puzzle, cat_walks_partway }
 const highlight = "#c8102e"
 const ring_radius = clear_radius + 1.0
 const badge_radius = 4.2
+
+// A print that's within this many square millimeters of the inkiest is as good.
+const ink_tie = 0.1
 
 const stages_top = 140.0
 const stages_height = 146.0
@@ -53,13 +55,30 @@ fn reasons(puzzle: Puzzle) -> List<Clue> {
     any gathered in puzzle.clues { identical(gathered, clue) }
   }
 
+  claim every clue in result { has_most_ink(puzzle.clues, clue) }
+
   var steps = List<Clue>()
   for turn in 1..puzzle.answer.size {
-    clue = clue_between(puzzle.clues, puzzle.answer[turn - 1], puzzle.answer[turn])
+    clue = best_clue(puzzle.clues, puzzle.answer[turn - 1], puzzle.answer[turn])
     steps.push(clue else panic("a puzzle's answer is a chain"))
   }
 
   steps
+}
+
+// No clue for the same step has over 0.1 square millimeters more ink on its sheet.
+spec fn has_most_ink(clues: [Clue], ringed: Clue) -> Bool {
+  every other in clues {
+    if other.earlier == ringed.earlier and other.later == ringed.later {
+      other.ink_area - ringed.ink_area <= 0.1
+    }
+  }
+}
+
+// A tie goes to the first clue that was gathered, which for prints is the earliest in the walk.
+fn best_clue(clues: [Clue], earlier: Event, later: Event) -> Clue? {
+  rivals = clues.filter(clue => clue.earlier == earlier and clue.later == later)
+  rivals.first_where(clue => rivals.all(other => other.ink_area - clue.ink_area <= ink_tie))
 }
 
 fn explain(clue: Clue) -> Text {

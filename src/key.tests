@@ -51,6 +51,27 @@ test "the key rings the earliest print within 0.1 square millimeters of the inki
   expect centers.find(ringed_of(centers)) == inks.find_where(ink => most - ink <= 0.1)
 }
 
+test "a tie is measured from the inkiest print, and not from a neighbor" {
+  clues = [49.0, 49.09, 49.11, 49.2, 49.2].map(ink_area => {
+    Clue { earlier: :sheet('A'), later: :cat, sign: :print_on, at: point(0.0, 0.0), ink_area }
+  })
+
+  expect best_clue(clues, :sheet('A'), :cat)?.ink_area == 49.11
+}
+
+test "of the prints that a sheet hides part of, the key rings the earliest" {
+  (first, second) = each((29.0, 31.0), (31.0, 29.0))
+  prints = [point(first, 50.0), point(second, 70.0)].map(center => Print { center, angle: 0.0 })
+  pile = Pile {
+    ..without_cat([square('A', 70.0, 70.0, 80.0)]),
+    cat_turn: 0,
+    prints: mid_walk(prints),
+  }
+
+  puzzle = Puzzle.of(pile) else panic("it was refused")
+  expect puzzle.clues.size == 2 and reasons(puzzle)[0].at == prints[0].center
+}
+
 test "each stage shows only what has happened by then" {
   stages = List.filled_by(3, turn => draw_stage(sample(), turn).into_text())
   expect stages.map(stage => stage.count("class=\"paper\"")) == [1, 1, 2]

@@ -23,7 +23,7 @@ pub spec fn is_arrangement(guess: [Event], events: [Event]) -> Bool {
   guess.size == events.size and every event in events { guess.has(event) }
 }
 
-pub fn clue_between(clues: [Clue], earlier: Event, later: Event) -> Clue? {
+fn clue_between(clues: [Clue], earlier: Event, later: Event) -> Clue? {
   claim (result is not none) == is_shown(clues, earlier, later)
   claim if result is some(found) { found.earlier == earlier and found.later == later }
   claim if result is some(found) {
