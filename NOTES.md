@@ -1,8 +1,7 @@
 # Notes
 
 ## Open questions
-- Should an overlap have to be 6 mm from the puddle, as it is from a print? Nothing makes it so, but
-  none of 66,000 puzzles had a clue that near.
+None.
 
 ## Rules that must always hold
 1. What I can see allows exactly one order, including the cat's turn, and it's the one in the key.
@@ -18,7 +17,8 @@
 ## Other rules
 Sizes are on a page printed at full A4.
 - An overlap counts if it's at least 80 mm², and shows a corner of the upper sheet, or edges that
-  cross at 30° to 80°. No label, print or higher third sheet is within 6 mm of that spot.
+  cross at 30° to 80°. No label, print or higher third sheet is within 6 mm of that spot, and
+  the middle of the spill is at least 20 mm from it.
 - A print counts as on a sheet if a third of it shows there.
 - A print counts as under a sheet if that sheet alone hides between a third and two thirds of it, and
   its edge cuts through 4 mm of ink.

@@ -5,6 +5,7 @@
 import ./geometry { Disc, Point, Segment, distance, total_area }
 import ./labels { Label, label_radius }
 import ./pile { Event, Sheet, desk, print_radius }
+import ./trail { spill_radius }
 import ./view { PrintView, SheetView, View }
 
 // Sheets that share less than this, in square millimeters, only seem to touch.
@@ -61,6 +62,8 @@ pub fn gather(view: View, labels: [Label]) -> List<Clue> {
   claim every clue in result {
     if clue.earlier == Event.cat or clue.later == Event.cat {
       any ink in view.prints { ink.step > 0 and identical(clue.at, ink.print.center) }
+    } else {
+      distance(view.spill, clue.at) >= 20.0
     }
   }
 
@@ -115,8 +118,9 @@ fn bold_crossing(a: Segment, b: Segment) -> Point? {
   if is_slanted and runs_past { spot } else { none }
 }
 
-// Whether two layers can be made out around a spot, with no label, print or third sheet in the way.
+// Whether two layers can be made out around a spot, with no label, ink or third sheet in the way.
 fn is_in_plain_sight(view: View, labels: [Label], lower: Size, upper: Size, spot: Point) -> Bool {
+  claim if result { distance(view.spill, spot) >= 20.0 }
   claim if result {
     is_recognizable(view, labels, view.sheets[lower], spot)
       and is_recognizable(view, labels, view.sheets[upper], spot)
@@ -128,6 +132,7 @@ fn is_in_plain_sight(view: View, labels: [Label], lower: Size, upper: Size, spot
 
   labels.all(label => distance(label.at, spot) >= clear_radius + label_radius)
     and view.prints.all(shown => distance(shown.print.center, spot) >= clear_radius + print_radius)
+    and distance(view.spill, spot) >= clear_radius + spill_radius
     and is_recognizable(view, labels, view.sheets[lower], spot)
     and is_recognizable(view, labels, view.sheets[upper], spot)
 }

@@ -136,6 +136,17 @@ test "a label, a print or a higher sheet has to stay 6 mm from an overlap" {
   expect seen(without_cat([base, third, offset])).contains("A<B") == is_clear
 }
 
+test "an overlap has to be 20 mm from the middle of the spill" {
+  (gap, expected) = each((19.0, ""), (19.9, ""), (20.0, "A<B corner"), (21.0, "A<B corner"))
+  expect seen(Pile { ..without_cat([base, offset]), spill: point(60.0 - gap, 60.0) }) == expected
+}
+
+test "the spill rules out a crossing too, but only the one that it's near" {
+  pile = without_cat([base, square('B', 88.0, 50.0, degrees: 45.0)])  // They cross at (70, 39.7).
+  (y, crossings) = each((18.7, 2), (20.7, 1))
+  expect seen(Pile { ..pile, spill: point(70.0, y) }).count("crossing") == crossings
+}
+
 test "a sheet is known by 90 square millimeters within 12 mm" {
   (width, height, is_known) =
     each((9.4, 9.4, false), (9.6, 9.6, true), (3.7, 60.0, false), (3.9, 60.0, true))
@@ -229,6 +240,7 @@ fn expect_plain_overlap(pile: Pile, clue: Clue) {
     expect [lower, upper].all(sheet => clearance(sheet, clue.at).abs() < 1e-9)
   }
 
+  expect distance(pile.spill, clue.at) >= 20.0
   for spot in sunflower(clue.at, 6.0, 60) {
     found = look(pile, spot)
     expect not found.is_inky
@@ -255,7 +267,7 @@ fn expect_plain_print(pile: Pile, clue: Clue) {
 test "every clue is true, and a replay finds it in plain sight" (seed: u32) {
   set_time_limit(120s)
   var rng = random.new(seed)
-  pile = any_pile(edit rng)
+  pile = Pile { ..any_pile(edit rng), spill: any_spot(edit rng) }
   events = pile.events()
   for clue in gather(View(pile), []) {
     expect (events.find(clue.earlier), events.find(clue.later)) is (some(a), some(b)) and a < b

@@ -1,5 +1,6 @@
 // A pile that is fair to ask about. Only this module can make one, and the pages draw nothing else.
 import ./evidence { Clue, gather }
+import ./geometry { distance }
 import ./labels { Label, has_room, place_labels }
 import ./order { fits, is_arrangement, is_chain, is_only_order, no_other_order_fits }
 import ./pile { Event, Pile, is_history }
@@ -19,11 +20,14 @@ pub type Puzzle {
   claim @labels.size == @pile.sheets.size
   claim every layer, label in @labels { label.letter == @pile.sheets[layer].letter }
   claim every layer, label in @labels { has_room(@view, layer, label.at) }
-  claim every clue in @clues { spares_first_print(@pile, clue) }
+  claim every clue in @clues { avoids_spill(@pile, clue) }
 
-// Whatever a clue says of the cat, it says at a print that comes after the first.
-spec fn spares_first_print(pile: Pile, clue: Clue) -> Bool {
-  if clue.earlier != Event.cat and clue.later != Event.cat { return true }
+// An overlap is 20 mm from the spill's middle, and any other clue is at a print after the first.
+spec fn avoids_spill(pile: Pile, clue: Clue) -> Bool {
+  if clue.earlier != Event.cat and clue.later != Event.cat {
+    return distance(pile.spill, clue.at) >= 20.0
+  }
+
   any step in 1..pile.prints.size { identical(pile.prints[step].center, clue.at) }
 }
 

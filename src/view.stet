@@ -9,11 +9,12 @@ pub data SheetView { sheet: Sheet, pieces: List<Polygon>, edges: List<Segment> }
 pub data PrintView { print: Print, step: Size, pieces: List<Polygon> }
 
 // The sheets run from the bottom up. Prints that are wholly buried are left out.
-pub data View { sheets: List<SheetView>, prints: List<PrintView> }
+pub data View { sheets: List<SheetView>, prints: List<PrintView>, spill: Point }
 
 pub fn View.new(pile: Pile) -> View {
   claim result.sheets.size == pile.sheets.size
   claim every layer, shown in result.sheets { identical(shown.sheet, pile.sheets[layer]) }
+  claim identical(result.spill, pile.spill)
   claim every shown in result.prints {
     shown.step < pile.prints.size and identical(shown.print, pile.prints[shown.step])
   }
@@ -33,7 +34,7 @@ pub fn View.new(pile: Pile) -> View {
     if not pieces.is_empty() { prints.push(PrintView { print, step, pieces }) }
   }
 
-  View { sheets, prints }
+  View { sheets, prints, spill: pile.spill }
 }
 
 pub fn uncovered(take shapes: List<Polygon>, covers: [Polygon]) -> List<Polygon> {

@@ -152,6 +152,8 @@ def overlap_clues(page):
             continue
         if any(abs(corner - spot) < 5.9 for piece in page.ink for spot in piece):
             continue
+        if abs(corner - page.spill) < 19.99:
+            continue
         fan = wedges(page, corner)
         for upper, top in fan.items():
             for lower, bottom in fan.items():

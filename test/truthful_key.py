@@ -138,6 +138,8 @@ def check(key):
         for letter in set(named) - {CAT}:
             clean = reader.page.clean_paper(reader.patterns[letter], ring)
             assert clean > 90 - SLACK, f"{letter} shows {clean:.1f} mm² of clean paper at {number}"
+        if CAT not in named:
+            assert abs(ring - reader.page.spill) > 20 - ROUNDING, f"{number} is by the spill"
         if named[0] == CAT:
             reader.check_best_print(named[1], ring)
 
