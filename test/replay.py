@@ -13,11 +13,11 @@ from solve_pages import CAT, contains, edges, numbers, polygons
 CASES = [
     *((2, sheets) for sheets in range(3, 13)),
     *((27, 7), (1000, 4), (4572, 7), (1043, 9), (1000, 3), (1055, 4)),  # The owner's cases.
-    (6, 3),  # One print is two clues.
+    (79, 7),  # One print is two clues.
     (882, 7),  # Three rings crowd together, and the roomiest spot for a number is by the wrong one.
     (766, 7),  # The only good spots for a number are in a narrow gap.
     (40, 3),  # A rounding crack runs out from a ringed corner.
-    (9, 11),  # A buried edge passes under the very middle of a label.
+    (325, 7),  # A buried edge passes under the very middle of a label.
 ]
 
 # The files round their numbers to 0.001 mm, and their angles to 0.001°.
