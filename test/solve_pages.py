@@ -158,7 +158,7 @@ def overlap_clues(page):
         for upper, top in fan.items():
             for lower, bottom in fan.items():
                 is_corner = abs(top - 90) <= 3 and abs(bottom - 270) <= 3
-                is_crossing = abs(top - 180) <= 3 and 6 <= abs(bottom - 90) <= 63
+                is_crossing = abs(top - 180) <= 3 and 9 <= abs(bottom - 90) <= 63
                 if (is_corner or is_crossing) and all(
                     page.clean_paper(pattern, corner) > 90 - SLACK for pattern in (lower, upper)
                 ):
@@ -212,3 +212,4 @@ if __name__ == "__main__":
         check(0, sheets)
     check(2**64 - 1, 12)
     check(44, 9)  # A probe under label C falls in a crack.
+    check(146, 12)  # A's corner touches K's edge, so C beside them could pass for the upper sheet.
