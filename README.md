@@ -29,6 +29,7 @@ beside an old key. NOTES.md says what counts as a clue.
 **Proved,** for every puzzle that the search returns
 - The answer fits the gathered clues and no other order does, including the cat's turn. The clues
   were gathered from the finished pile and its labels.
+- Every clue about the cat is at a print that comes after the first.
 - The answer is the order in which the pile was really made.
 - The cat walks exactly once, with at least a third of the sheets, rounded down, on each side.
   Neither page can be drawn for a puzzle in which the cat is missing, first or last.
@@ -37,12 +38,15 @@ beside an old key. NOTES.md says what counts as a clue.
 - The key chooses one of those clues for each step, about that step's event and the one before it.
 
 **Proved as the program measures it.** These show that no sheet escapes a rule, and that the rule has
-the size below. The functions that measure distances, angles and overlaps are only tested.
+the size below. The functions that measure distances, angles, areas and overlaps are only tested.
 - A label's middle is on a part of its sheet that shows, more than 7 mm from that sheet's edge, from
   the sheets over it and from the prints that show.
 - Every sheet is on the desk, 14 mm from the middle of the spill, and turned 9° from each sheet that
   it overlaps.
 - The sheets just before and just after the walk don't overlap.
+- Each sheet of every clue shows at least 90 mm² of clean paper within 12 mm of it.
+- An overlap that counts is at least 20 mm from the middle of the spill.
+- No clue for a step records over 0.1 mm² more ink on its sheet than the one that the key chooses.
 
 The proofs stop at the pile, its labels and its list of clues. They don't say that a gathered clue
 can really be seen, that the search ever succeeds, or anything about the SVG.
@@ -53,6 +57,7 @@ because the search tests each drop, and throws away those that fail. If none is 
 **Only tested**
 - Which pieces show, and which clues are large and clear enough. Both are compared with a replay of
   random piles at single spots, and the sizes of a clue in NOTES.md are tried from both sides.
+- That a clue records the right amount of ink, and that the key rings the earliest of tied prints.
 - That the search finds a pile, that five prints show whole, and that the letters spell nothing rude.
 - That each hint's words fit its picture.
 - That neither page takes the other's place, by any name or redirection (test/separate_pages.py).
@@ -60,9 +65,9 @@ because the search tests each drop, and throws away those that fail. If none is 
 
 | Script in test/ | What it expects |
 |-|-|
-| solve_pages.py | From the puzzle's SVG alone, the labels are clear and only the key's answer fits. |
+| solve_pages.py | From the puzzle's SVG alone, the labels are clear and only the key's answer fits, without the first print. |
 | honest_pictures.py | Every picture of the desk shows just the paper, edges and ink that a replay does. |
-| truthful_key.py | Each sentence is about its step, and is true at the ring nearest to its number. |
-| known_seeds.py | Thirteen puzzles and their keys are the same as ever, byte for byte. |
+| truthful_key.py | Each sentence is about its step, and is true at the ring nearest to its number. Each ring has its clean paper, and isn't the first print or an overlap by the spill. A print that's ringed on a sheet is the best there. |
+| known_seeds.py | Thirteen puzzles and their keys match their recorded pages, byte for byte. |
 
 The scripts read the SVG's shapes, and nothing tests how a browser or a printer renders them.
