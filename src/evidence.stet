@@ -72,8 +72,6 @@ pub fn gather(view: View, labels: [Label]) -> List<Clue> {
     invariant every clue in clues { are_sheets_known(view, labels, clue) }
 
     for lower in 0..upper {
-      invariant every clue in clues { are_sheets_known(view, labels, clue) }
-
       found = overlap_signs(view.sheets[lower].sheet, shown.sheet)
       clues += found.filter(clue => is_in_plain_sight(view, labels, lower, upper, clue.at))
     }

@@ -96,6 +96,8 @@ fn build(edit rng: Rng, count: SheetCount, cat_turn: Size) -> Puzzle? {
   for turn in 0..count {
     invariant puzzle.pile.sheets.size == turn and puzzle.pile.cat_turn == cat_turn
     invariant puzzle.pile.prints.is_empty() == (cat_turn >= turn)
+
+    // Each drop is checked against those before it, and no later event moves a sheet.
     invariant all_lie_well(puzzle.pile) and needs_trail(puzzle.pile)
     invariant every i, sheet in puzzle.pile.sheets {
       sheet.letter == letters[i] and sheet.pattern == patterns[i]
