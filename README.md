@@ -53,6 +53,7 @@ can really be seen, that the search ever succeeds, or anything about the SVG.
 
 **Checked on every run.** The proofs about the order, the labels' room and where sheets lie hold
 because the search tests each drop, and throws away those that fail. If none is left, it gives up.
+In the same way, each clue is tested against its rules as it's gathered.
 
 **Only tested**
 - Which pieces show, and which clues are large and clear enough. Both are compared with a replay of
