@@ -4,15 +4,18 @@
 None.
 
 ## Rules that must always hold
-1. What I can see allows exactly one order, including the cat's turn, and it's the one in the key.
+1. At every level, or none, what I can see allows exactly one order, including the cat's turn, and
+   it's the one in the key.
 2. I never need an overlap or a print that is buried, or too small to notice. Nor do I need the
    first print, or a sheet that shows too little clean pattern to know it by.
 3. Every sheet shows its whole label, on its own paper and clear of ink.
 4. The picture is honest: each spot shows what is uppermost there, and ink shows only on what was
    uppermost when the cat walked.
 5. The cat walks partway through, with at least one sheet before it and one after.
-6. A seed and a number of sheets keep their puzzle and answer for good. A fix may change how the key
-   is drawn, but never its order.
+6. A seed, a number of sheets and a level, or no level, keep their puzzle and answer for good. A fix
+   may change how the key is drawn, but never its order.
+7. I get the level that I asked for: an easy puzzle can be solved from plain clues alone, and a hard
+   one has at least two tricky steps.
 
 ## Other rules
 Sizes are on a page printed at full A4.
@@ -42,3 +45,14 @@ Sizes are on a page printed at full A4.
   hides no label. A print that's the clue for two steps has both numbers on one ring.
 - Existing files are replaced. If the key would go to the same file or stream as the puzzle, the
   puzzle is kept there and the command fails.
+
+Ratings and levels, which README.md defines:
+- "All its ink" is the whole print's, so a print that's partly buried isn't a plain print on a sheet.
+- A print under a sheet isn't plain if a scrap or another sheet hides any of it, however little.
+- With a level, the key chooses among a plain step's plain clues alone. With none, it may ring a clue
+  that isn't plain, though `--rate` calls the step plain.
+- A hard key names each of the step's two sheets that shows as a scrap at the middle of the ring. It
+  never names a third sheet.
+- Each level gives a seed a pile of its own, unrelated to its pile at another level or with none.
+- `--rate` writes nothing if a page would go to standard output's file or stream. If both pages
+  would go to one other place, the puzzle is kept there, and the command fails with no report.

@@ -24,6 +24,21 @@ It exits with 2 for a wrong option, and with 1 if it can't write a page or its s
 pile. A closed pipe ends it with 141. The puzzle is written first, so a failure can leave a new puzzle
 beside an old key. NOTES.md says what counts as a clue.
 
+## Ratings
+
+A sheet's **main piece** is the connected part of it that shows and carries its label. Any other part
+that shows is a **scrap**. Ink and labels divide nothing. A neck of any width connects, but a single
+point doesn't.
+
+A **step** joins an event to the one before. It's **plain** if any clue that counts for it is:
+- a corner of the later sheet on the earlier, with both main pieces at that spot;
+- a print with all its ink, to within 0.1 mm², on the sheet's main piece; or
+- a print that only the sheet's main piece hides, with at least two toes wholly uncovered.
+
+A step between two sheets is **tricky** if their main pieces are at least 3 mm apart. Every other
+step is **middling**. A puzzle is **easy** if every step is plain, **hard** if at least two are
+tricky, and otherwise **medium**. All of this is judged in the finished picture.
+
 ## How sure it is
 
 **Proved,** for every puzzle that the search returns
