@@ -114,6 +114,16 @@ pub fn Polygon.distance_to(self, spot: Point) -> F64 {
   if @contains(spot) { -nearest } else { nearest }
 }
 
+// Unlike `contains`, this allows for rounding at the outline.
+pub fn Polygon.touches(self, spot: Point) -> Bool { @distance_to(spot) < negligible }
+
+// Whether polygons that don't overlap meet along a line, and not just at a point.
+pub fn Polygon.adjoins(self, other: Polygon) -> Bool {
+  contacts = @corners.filter(corner => other.touches(corner))
+    + other.corners.filter(corner => @touches(corner))
+  contacts.any(contact => distance(contact, contacts[0]) > negligible)
+}
+
 fn Polygon.is_left_of(self, line: Segment) -> Bool {
   @corners.all(corner => line.side(corner) <= 0.0)
 }
