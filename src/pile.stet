@@ -39,6 +39,7 @@ pub data Print { center: Point, angle: F64 }
 // All of a print's ink is within this distance of its center.
 pub const print_radius = 6.2
 
+// The heel comes first, and then the four toes.
 const paw: List<Polygon> = [
   oval(point(-2.1, 0.0), 5.0, 6.4),
   oval(point(1.3, -4.1), 3.3, 2.3, -0.55),
@@ -48,6 +49,8 @@ const paw: List<Polygon> = [
 ]
 
 pub fn Print.pads(self) -> List<Polygon> { paw.map(pad => pad.placed(@center, @angle)) }
+
+pub fn Print.toes(self) -> List<Polygon> { @pads()[1..] }
 
 pub type Event = sheet(Char) | cat
 

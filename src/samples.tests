@@ -12,6 +12,11 @@ pub fn square(letter: Char, x: F64, y: F64, side: F64 = 40.0, degrees: F64 = 0.0
   Sheet { letter, pattern: :dots, center: point(x, y), width: side, height: side, angle }
 }
 
+pub fn spanning(letter: Char, left: F64, top: F64, right: F64, bottom: F64) -> Sheet {
+  middle = square(letter, (left + right) / 2.0, (top + bottom) / 2.0)
+  Sheet { ..middle, width: right - left, height: bottom - top }
+}
+
 pub fn without_cat(sheets: [Sheet]) -> Pile {
   Pile { sheets, cat_turn: sheets.size, spill, prints: [] }
 }
@@ -28,6 +33,27 @@ pub fn with_print(sheets: [Sheet], cat_turn: Size, x: F64, y: F64) -> Pile {
 // A, then a print on it, and then B over the print's toes.
 pub fn sandwich() -> Pile {
   with_print([square('A', 50.0, 50.0), square('B', 80.0, 60.0)], 1, 60.0, 55.0)
+}
+
+// B has a corner on A, which the tip of C cuts off. That leaves `gap` between the main pieces of A
+// and B, or a neck if it's negative.
+pub fn cut_upper(gap: F64) -> Pile {
+  tip = square('C', 90.0 + (60.0 - gap) / F64(2).sqrt(), 110.0, 60.0, degrees: 45.0)
+  without_cat([
+    spanning('A', 30.0, 30.0, 130.0, 110.0),
+    spanning('B', 90.0, 90.0, 120.0, 168.0),
+    tip,
+  ])
+}
+
+// B has a corner on the end of A, which C cuts off.
+pub fn cut_lower() -> Pile {
+  across = square('C', 105.0, 70.0, 50.0, degrees: 45.0)
+  without_cat([
+    spanning('A', 20.0, 40.0, 175.0, 80.0),
+    spanning('B', 95.0, 65.0, 160.0, 140.0),
+    across,
+  ])
 }
 
 pub fn any_spot(edit rng: random.Rng) -> Point {

@@ -1,0 +1,89 @@
+// Says how hard each step of a puzzle is to see, and so how hard the whole puzzle is.
+import ./evidence { Clue }
+import ./geometry { Point, total_area }
+import ./pile { Event }
+import ./puzzle { Puzzle }
+import ./region { Region }
+import ./view { PrintView }
+
+pub type Difficulty = plain | middling | tricky
+pub type Level = easy | medium | hard
+
+// A print is all on a main piece if no more than this, in square millimeters, is missing from it.
+const max_stray_ink = 0.1
+
+// Two measures of one area may differ by this much.
+const rounding = 1e-7
+
+// A print that's partly hidden needs this many whole toes to look like a paw.
+const min_whole_toes = 2
+
+// Main pieces that are this far apart don't seem to meet.
+const min_tricky_gap = 3.0
+
+const hard_tricky_steps = 2
+
+pub fn level_of(puzzle: Puzzle) -> Level {
+  steps = difficulties(puzzle)
+  if steps.all(step => step is :plain) { return :easy }
+  if steps.count(step => step is :tricky) >= hard_tricky_steps { :hard } else { :medium }
+}
+
+// Rates the step from each event to the next.
+pub fn difficulties(puzzle: Puzzle) -> List<Difficulty> {
+  var steps = List<Difficulty>()
+  for turn in 1..puzzle.answer.size {
+    steps.push(difficulty(puzzle, puzzle.answer[turn - 1], puzzle.answer[turn]))
+  }
+
+  steps
+}
+
+fn difficulty(puzzle: Puzzle, earlier: Event, later: Event) -> Difficulty {
+  clues = puzzle.clues.filter(clue => clue.earlier == earlier and clue.later == later)
+  if clues.any(clue => is_plain(puzzle, clue)) { return :plain }
+  if earlier is :cat or later is :cat { return :middling }
+
+  gap = main_piece(puzzle, earlier).gap_to(main_piece(puzzle, later))
+  if gap >= min_tricky_gap { :tricky } else { :middling }
+}
+
+fn is_plain(puzzle: Puzzle, clue: Clue) -> Bool {
+  match clue.sign {
+    :corner => [clue.earlier, clue.later].all(sheet => main_piece(puzzle, sheet).touches(clue.at))
+    :crossing => false
+    :print_on => {
+      ink_off(main_piece(puzzle, clue.earlier), print_at(puzzle, clue.at)) <= max_stray_ink
+    }
+    :print_under => {
+      (cover, ink) = (main_piece(puzzle, clue.later), print_at(puzzle, clue.at))
+      is_only_cover(cover, ink) and toes_clear_of(cover, ink) >= min_whole_toes
+    }
+  }
+}
+
+// Returns the connected part of a sheet that shows and carries its label.
+fn main_piece(puzzle: Puzzle, sheet: Event) -> Region {
+  layer = puzzle.labels.find_where(label => sheet == Event.sheet(label.letter))
+    else panic("every sheet has a label")
+  Region.around(puzzle.labels[layer].at, puzzle.view.sheets[layer].pieces)
+}
+
+fn print_at(puzzle: Puzzle, spot: Point) -> read PrintView {
+  puzzle.view.prints.first_where(ink => ink.print.center == spot)
+    else panic("every clue about the cat is at a print that shows")
+}
+
+// Returns how much of a whole print lies outside a region, whether or not it shows there.
+fn ink_off(region: Region, ink: PrintView) -> F64 {
+  pads = ink.print.pads()
+  total_area(pads) - region.area_of(pads)
+}
+
+fn is_only_cover(cover: Region, ink: PrintView) -> Bool {
+  ink_off(cover, ink) - total_area(ink.pieces) < rounding
+}
+
+fn toes_clear_of(cover: Region, ink: PrintView) -> Size {
+  ink.print.toes().count(toe => cover.area_of([toe]) == 0.0)
+}
