@@ -11,7 +11,8 @@ stages.
 
     stet build
     tmp/main --seed 42 --out puzzle.svg --key key.svg
-    tmp/main --sheets 4 > easy.svg
+    tmp/main --sheets 4 > short.svg
+    tmp/main --seed 1013 --sheets 4 --rate
 
 | Option | Meaning |
 |-|-|
@@ -19,10 +20,12 @@ stages.
 | `-n`, `--sheets N` | From 3 to 12 sheets, and 7 by default. Twelve can take several seconds. |
 | `-o`, `--out PATH` | Saves the puzzle instead of printing it. |
 | `--key PATH` | Saves the key too. |
+| `--rate` | Prints the answer, each step's rating and the puzzle's, instead of the puzzle. `--out` and `--key` still save the pages. |
 
 It exits with 2 for a wrong option, and with 1 if it can't write a page or its search finds no fair
 pile. A closed pipe ends it with 141. The puzzle is written first, so a failure can leave a new puzzle
-beside an old key. NOTES.md says what counts as a clue.
+beside an old key. With `--rate`, a failure prints no report, and if a page would go where the report
+does, it exits with 1 and writes nothing. NOTES.md says what counts as a clue.
 
 ## Ratings
 

@@ -35,14 +35,14 @@ pub fn page(puzzle: Puzzle, seed: u64) -> Text {
   document("How the mess was made", body, seed, puzzle.pile.sheets.size)
 }
 
-fn name(event: Event) -> Text {
+pub fn name(event: Event) -> Text {
   match event {
     :sheet(letter) => "{letter}"
     :cat => "Smudge"
   }
 }
 
-fn answer_line(puzzle: Puzzle) -> Text { puzzle.answer.map(name).join(", ") }
+pub fn answer_line(puzzle: Puzzle) -> Text { puzzle.answer.map(name).join(", ") }
 
 // Returns the clue that joins each event to the next.
 fn reasons(puzzle: Puzzle) -> List<Clue> {

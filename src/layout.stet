@@ -17,11 +17,13 @@ pub fn document(title: Str, body: Html, seed: u64, sheet_count: Size) -> Text {
     <rect width="210" height="297" fill="#fffdf7"/>
     <text x="{margin}" y="21" font-size="11" font-weight="bold">{title}</text>
     {body}
-    {centered(point(page_width / 2.0, 290.0), 2.8, "Puzzle {seed}, with {sheet_count} sheets")}
+    {centered(point(page_width / 2.0, 290.0), 2.8, foot(seed, sheet_count))}
     </svg>
     """
   svg.xml() + "\n"
 }
+
+pub fn foot(seed: u64, sheet_count: Size) -> Text { "Puzzle {seed}, with {sheet_count} sheets" }
 
 pub fn line(start: Point, size: F64, words: Str) -> Html {
   "<text x=\"{number(start.x)}\" y=\"{number(start.y)}\" font-size=\"{size}\">{words}</text>\n"

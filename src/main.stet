@@ -4,6 +4,7 @@ import ./key
 import ./maker { SheetCount }
 import ./puzzle { Puzzle, cat_walks_partway }
 import ./question
+import ./report
 
 // Makes a puzzle about overlapping sheets and a cat's inky trail, as an A4 page in SVG.
 data Options {
@@ -11,16 +12,22 @@ data Options {
   sheets: SheetCount = 7,  // how many sheets fall
   out: cli.File?,          // save the puzzle here instead of printing it
   key: cli.File?,          // save the answer key here
+  rate: Bool,              // print the answer and how hard each step is, instead of the puzzle
 }
 
 Options is cli.Cli { sheets as "-n --sheets", out as "-o --out" }
 
-type KeyOverPuzzle {}
+table Clash        | message: LogLine {
+  key_over_puzzle  | "the key wasn't saved, since it would go to the same file as the puzzle"
+  page_over_report | "nothing was written, since a page would go to the same file as the report"
+}
 
-KeyOverPuzzle is Shown {
-  fn text(self) -> LogLine {
-    "the key wasn't saved, since it would go to the same file as the puzzle"
-  }
+Clash is Shown {
+  fn text(self) -> LogLine { @message }
+}
+
+fn is_standard_output(file: Path?) -> Bool {
+  file is some(path) and io.is_same_file("/dev/stdout", path)
 }
 
 fn pages_share_a_file(options: Options) -> Bool {
@@ -34,11 +41,26 @@ fn write_pages(puzzle: Puzzle, seed: u64, options: Options) {
   // Saving the puzzle may create the file that two names share, or replace the one that standard
   // output has open. So this has to be asked both before and after.
   shared_a_file = pages_share_a_file(options)
-  io.save_or_print(options.out?.path(), add => add(question.page(puzzle, seed)))
+  if options.out is not none or not options.rate {
+    io.save_or_print(options.out?.path(), add => add(question.page(puzzle, seed)))
+  }
+
   key_file = options.key else return
-  if shared_a_file or pages_share_a_file(options) { fail KeyOverPuzzle {} }
+  if shared_a_file or pages_share_a_file(options) { fail Clash.key_over_puzzle }
 
   io.save_or_print(key_file.path(), add => add(key.page(puzzle, seed)))
+}
+
+fn write_all(puzzle: Puzzle, seed: u64, options: Options) {
+  proved require cat_walks_partway(puzzle.answer)
+
+  if options.rate
+      and (is_standard_output(options.out?.path()) or is_standard_output(options.key?.path())) {
+    fail Clash.page_over_report
+  }
+
+  write_pages(puzzle, seed, options)
+  if options.rate { io.with_stdout(add => add(report.text(puzzle, seed))) }
 }
 
 fn main() -> u8 {
@@ -49,7 +71,7 @@ fn main() -> u8 {
   puzzle = maker.make(seed, options.sheets)
     else return io.report(1, "papers: found no fair pile for seed {seed}, so try another")
 
-  write_pages(puzzle, seed, options) catch e { return io.report(1, "papers: {e}") }
+  write_all(puzzle, seed, options) catch e { return io.report(1, "papers: {e}") }
 
   0
 }

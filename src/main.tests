@@ -46,3 +46,93 @@ test "saves the key beside the puzzle, and never over it" with scenarios {
     expect read_file("same.svg") == read_file("p.svg")
   })
 }
+
+test "--rate prints a report instead of the puzzle" with scenarios {
+  with_tool(() => {
+    stdout = """
+      Puzzle 1013, with 4 sheets
+      Answer: C, Smudge, A, B, D
+      2. Smudge: plain
+      3. A: plain
+      4. B: middling
+      5. D: plain
+      Rating: medium
+
+      """
+    expect run_command("--seed 1013 -n 4 --rate") == CommandResult { stdout }
+  })
+}
+
+test "rates the owner's cases" with scenarios {
+  set_time_limit(120s)
+  (arguments, stdout) = each(
+    (
+      "--seed 1004 -n 5 --rate",
+      """
+        Puzzle 1004, with 5 sheets
+        Answer: D, Smudge, E, A, C, B
+        2. Smudge: plain
+        3. E: plain
+        4. A: plain
+        5. C: plain
+        6. B: plain
+        Rating: easy
+
+        """,
+    ),
+    (
+      "--seed 1035 --rate --out puzzle.svg --key key.svg",
+      """
+        Puzzle 1035, with 7 sheets
+        Answer: C, A, Smudge, E, F, D, B, G
+        2. A: plain
+        3. Smudge: plain
+        4. E: middling
+        5. F: tricky
+        6. D: tricky
+        7. B: plain
+        8. G: middling
+        Rating: hard
+
+        """,
+    ),
+    (
+      "--seed 1029 --rate",
+      """
+        Puzzle 1029, with 7 sheets
+        Answer: C, A, E, F, D, Smudge, B, G
+        2. A: middling
+        3. E: plain
+        4. F: middling
+        5. D: plain
+        6. Smudge: plain
+        7. B: middling
+        8. G: plain
+        Rating: medium
+
+        """,
+    ),
+    (
+      "--seed 1025 -n 4 --rate --key key.svg",
+      """
+        Puzzle 1025, with 4 sheets
+        Answer: C, B, Smudge, D, A
+        2. B: tricky
+        3. Smudge: middling
+        4. D: middling
+        5. A: plain
+        Rating: medium
+
+        """,
+    ),
+  )
+  with_tool(() => { expect run_command(arguments) == CommandResult { stdout } })
+}
+
+test "prints no report if a page can't be saved" with scenarios {
+  option = each("--out", "--key")
+  with_tool(() => {
+    expect run_command("--seed 1 -n 3 --rate {option} gone/p.svg")
+      == CommandResult { exit_code: 1, stderr: "papers: \"gone/p.svg\": no such file or folder\n" }
+  })
+}

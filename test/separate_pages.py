@@ -3,6 +3,8 @@
 
 Pages that go to different places both arrive, and the command succeeds. If they go to one place, the
 puzzle alone arrives, and the command fails. Only a real run can have its output redirected.
+
+With --rate the same pages are saved, and nothing arrives if one would go where the report does.
 """
 import itertools
 import os
@@ -18,7 +20,7 @@ FILES = {"a.svg": "a.svg", "./a.svg": "a.svg", "link.svg": "a.svg", "b.svg": "b.
 NAMES = [*FILES, "/dev/stdout"]
 
 
-def run(out, key, stdout, has_old_files):
+def run(out, key, stdout, has_old_files, *flags):
     """Returns the exit code, whether there was a message, and what arrived in each place."""
     with tempfile.TemporaryDirectory(dir=".") as name:
         folder = Path(name)
@@ -27,7 +29,7 @@ def run(out, key, stdout, has_old_files):
             for file in FILES.values():
                 (folder / file).touch()
 
-        command = [*COMMAND, *(["--out", out] if out else []), "--key", key]
+        command = [*COMMAND, *flags, *(["--out", out] if out else []), *(["--key", key] if key else [])]
         if stdout != PIPE:
             command = ["sh", "-c", f'exec "$@" > {stdout}', "sh", *command]
         done = subprocess.run(command, cwd=folder, capture_output=True)
@@ -50,6 +52,21 @@ if __name__ == "__main__":
             expected = 1, True, {puzzle_place: puzzle}
         else:
             expected = 0, False, {puzzle_place: puzzle, key_place: answers}
+        if run(*case) != expected:
+            wrong.append(case)
+
+    report = run(None, None, PIPE, False, "--rate")[2][PIPE]
+    assert report.startswith(b"Puzzle 1, with 3 sheets\n")
+    routes = [None, *NAMES, "/dev/fd/1"]
+    for case in itertools.product(routes, routes, [PIPE, "a.svg", "c.svg"], [False, True], ["--rate"]):
+        out, key, stdout, *_ = case
+        sent = [(FILES.get(name, stdout), page) for name, page in [(out, puzzle), (key, answers)] if name]
+        if stdout in dict(sent):
+            expected = 1, True, {}
+        elif len(dict(sent)) < len(sent):
+            expected = 1, True, dict(sent[:1])
+        else:
+            expected = 0, False, {**dict(sent), stdout: report}
         if run(*case) != expected:
             wrong.append(case)
     assert not wrong, (len(wrong), wrong)
