@@ -1,0 +1,43 @@
+#!/usr/bin/env python3
+"""Compares what --rate prints with a rating of the pages that it saves."""
+import itertools
+import os
+import subprocess
+from pathlib import Path
+
+from ratings import Rater, level_of
+from replay import history, make, words
+
+CASES = [
+    *((3, sheets) for sheets in range(3, 13)),
+    *((1013, 4), (1004, 5), (1035, 7), (1029, 7), (1025, 4)),  # The owner's cases.
+    (211, 4),  # A sheet's corner is inside the heel of the print that it hides.
+]
+
+
+def report(seed, sheets):
+    options = f"--seed {seed} --sheets {sheets} --rate --out rated.svg --key rated_key.svg"
+    printed = subprocess.check_output([os.environ["PROGRAM"], *options.split()], text=True)
+    assert Path("rated.svg").read_bytes() == Path("puzzle.svg").read_bytes()
+    assert Path("rated_key.svg").read_bytes() == Path("key.svg").read_bytes()
+    return printed.splitlines()
+
+
+def check(seed, sheets):
+    puzzle, key = make(seed, sheets)
+    events = history(key)
+    rater, order = Rater(events), [event.name for event in events]
+    steps = [rater.difficulty(*pair) for pair in itertools.pairwise(order)]
+    expected = [
+        words(puzzle[-1]),
+        f"Answer: {', '.join(order)}",
+        *(f"{number}. {order[number - 1]}: {step}" for number, step in enumerate(steps, 2)),
+        f"Rating: {level_of(steps)}",
+    ]
+    printed = report(seed, sheets)
+    assert printed == expected, (printed, expected)
+
+
+if __name__ == "__main__":
+    for case in CASES:
+        check(*case)
