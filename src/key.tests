@@ -1,6 +1,7 @@
 import random
 import ./geometry { rectangle, total_area }
-import ./maker { SheetCount, make }
+import ./goal { SheetCount }
+import ./maker { make }
 import ./pile { Pile, Print }
 import ./probe { clean_paper }
 import ./samples { mid_walk, sandwich, square, without_cat }

@@ -1,7 +1,8 @@
 import cli
 import io
+import ./goal { SheetCount }
 import ./key
-import ./maker { SheetCount }
+import ./maker
 import ./puzzle { Puzzle, cat_walks_partway }
 import ./question
 import ./report

@@ -2,13 +2,12 @@
 import math { pi }
 import random { Rng }
 import ./geometry { Point, heading, point, total_area }
+import ./goal { Goal, SheetCount }
 import ./pile { Event, Pattern, Pile, Sheet, desk, desk_height, desk_width, print_radius }
 import ./puzzle { Puzzle, cat_walks_partway }
+import ./rating { Level }
 import ./trail { choose_spill, spill_radius, walk }
 import ./view { uncovered }
-
-// There are 12 patterns.
-pub type SheetCount = Int where 3 <= it <= 12
 
 const alphabet = "ABCDEFGHIJKL"
 
@@ -17,9 +16,6 @@ const unwanted_runs: List<Text> = ["ABC", "DICK", "FAG", "FCK", "FECK"]
 
 const max_piles = 2000
 const tries_for_each_event = 1500
-
-// More choices spread the sheets more evenly, and fewer leave a deeper heap.
-const choices_for_each_sheet = 3
 
 // Overlapping sheets are turned at least this far from each other, so their edges stay distinct.
 const min_tilt_degrees = 9.0
@@ -58,7 +54,7 @@ spec fn needs_trail(pile: Pile) -> Bool {
 }
 
 // Returns none if every pile reaches a dead end.
-pub fn make(seed: u64, count: SheetCount) -> Puzzle? {
+pub fn make(seed: u64, count: SheetCount, level: Level? = none) -> Puzzle? {
   claim if result is some(puzzle) { has_own_looks(puzzle.pile.sheets, count) }
   claim if result is some(puzzle) { cat_walks_partway(puzzle.answer) }
   claim if result is some(puzzle) { all_lie_well(puzzle.pile) and needs_trail(puzzle.pile) }
@@ -70,30 +66,31 @@ pub fn make(seed: u64, count: SheetCount) -> Puzzle? {
       and count / 3 <= puzzle.pile.cat_turn <= count - count / 3
   }
 
-  var rng = random.stream(seed, count)
+  goal = Goal { count, level }
+  var rng = random.stream(seed, goal.stream())
 
   // The turn is chosen once, or the turns that are easy to build would come up most.
   margin = max(1, count / 3)
   cat_turn = rng.between(margin, count - margin)
   for _ in 0..max_piles {
-    if build(edit rng, count, cat_turn) is some(puzzle) { return puzzle }
+    if build(edit rng, goal, cat_turn) is some(puzzle) { return puzzle }
   }
 
   none
 }
 
-fn build(edit rng: Rng, count: SheetCount, cat_turn: Size) -> Puzzle? {
-  claim if result is some(puzzle) { has_own_looks(puzzle.pile.sheets, count) }
+fn build(edit rng: Rng, goal: Goal, cat_turn: Size) -> Puzzle? {
+  claim if result is some(puzzle) { has_own_looks(puzzle.pile.sheets, goal.count) }
   claim if result is some(puzzle) { all_lie_well(puzzle.pile) and needs_trail(puzzle.pile) }
   claim if result is some(puzzle) {
-    puzzle.pile.cat_turn == cat_turn and puzzle.pile.prints.is_empty() == (cat_turn >= count)
+    puzzle.pile.cat_turn == cat_turn and puzzle.pile.prints.is_empty() == (cat_turn >= goal.count)
   }
 
   var puzzle =
     try Puzzle.of(Pile { sheets: [], cat_turn, spill: choose_spill(edit rng), prints: [] })
-  letters = shuffled_letters(edit rng, count)
-  patterns = rng.sample(Pattern.all, count)
-  for turn in 0..count {
+  letters = shuffled_letters(edit rng, goal.count)
+  patterns = rng.sample(Pattern.all, goal.count)
+  for turn in 0..goal.count {
     invariant puzzle.pile.sheets.size == turn and puzzle.pile.cat_turn == cat_turn
     invariant puzzle.pile.prints.is_empty() == (cat_turn >= turn)
 
@@ -103,9 +100,9 @@ fn build(edit rng: Rng, count: SheetCount, cat_turn: Size) -> Puzzle? {
       sheet.letter == letters[i] and sheet.pattern == patterns[i]
     }
 
-    if turn == cat_turn { puzzle = try let_cat_walk(edit rng, puzzle.pile) }
-    blank = cut_sheet(edit rng, letters[turn], patterns[turn], count)
-    puzzle = try drop_sheet(edit rng, puzzle.pile, blank)
+    if turn == cat_turn { puzzle = try let_cat_walk(edit rng, goal, puzzle.pile) }
+    blank = cut_sheet(edit rng, letters[turn], patterns[turn], goal.count)
+    puzzle = try drop_sheet(edit rng, goal, puzzle, blank)
   }
 
   puzzle
@@ -130,7 +127,7 @@ fn cut_sheet(edit rng: Rng, letter: Char, pattern: Pattern, count: SheetCount) -
   Sheet { letter, pattern, center: point(0.0, 0.0), width, height: area / width, angle: 0.0 }
 }
 
-fn let_cat_walk(edit rng: Rng, pile: Pile) -> Puzzle? {
+fn let_cat_walk(edit rng: Rng, goal: Goal, pile: Pile) -> Puzzle? {
   claim if result is some(puzzle) {
     identical(puzzle.pile, Pile { ..pile, prints: puzzle.pile.prints })
       and not puzzle.pile.prints.is_empty()
@@ -140,7 +137,8 @@ fn let_cat_walk(edit rng: Rng, pile: Pile) -> Puzzle? {
   for _ in 0..tries_for_each_event {
     target = top.center + heading(2.0 * pi * rng.float()) * (top.width / 2.0)
     prints = walk(edit rng, pile.spill, target) else continue
-    if Puzzle.of(Pile { ..copy pile, prints }) is some(puzzle) { return puzzle }
+    puzzle = Puzzle.of(Pile { ..copy pile, prints }) else continue
+    if goal.accepts(puzzle) { return puzzle }
   }
 
   none
@@ -156,28 +154,31 @@ spec fn is_dropped_on(pile: Pile, blank: Sheet, after: Pile) -> Bool {
     and lands_well(pile, top)
 }
 
-// Of a few fair drops, keeps the one that covers the most bare desk.
-fn drop_sheet(edit rng: Rng, pile: Pile, blank: Sheet) -> Puzzle? {
-  claim if result is some(puzzle) { is_dropped_on(pile, blank, puzzle.pile) }
+// Of a few fair drops, keeps the one that's nearest the goal, and then covers the most bare desk.
+fn drop_sheet(edit rng: Rng, goal: Goal, before: Puzzle, blank: Sheet) -> Puzzle? {
+  claim if result is some(puzzle) { is_dropped_on(before.pile, blank, puzzle.pile) }
 
+  pile = before.pile
   outlines = pile.sheets.map(earlier => earlier.outline())
-  var best: Puzzle? = none, most_bare = -1.0, choices = 0
+  var best: Puzzle? = none, best_score = (0, -1.0), choices_left = goal.choices(before)
   for _ in 0..tries_for_each_event {
     invariant if best is some(kept) { is_dropped_on(pile, blank, kept.pile) }
 
     center = point(desk_width * rng.float(), desk_height * rng.float())
     sheet = Sheet { ..blank, center, angle: pi * (rng.float() - 0.5) }
-    if not lands_well(pile, sheet) { continue }
+    if not lands_well(pile, sheet) or goal.skips(before, sheet) { continue }
     puzzle = Puzzle.of(Pile { ..copy pile, sheets: copy pile.sheets + [sheet] }) else continue
+    if not goal.accepts(puzzle) { continue }
 
     bare = total_area(uncovered([sheet.outline()], outlines))
-    if bare > most_bare {
+    score = (goal.progress(puzzle), bare)
+    if score > best_score {
       best = puzzle
-      most_bare = bare
+      best_score = score
     }
 
-    choices += 1
-    if choices == choices_for_each_sheet { break }
+    choices_left -= 1
+    if choices_left == 0 { break }
   }
 
   best

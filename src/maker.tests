@@ -1,5 +1,6 @@
 import ./pile { Print }
 import ./probe { around, clearance, covers, do_overlap, is_on_desk }
+import ./rating { difficulties, level_of }
 import ./samples { square, without_cat }
 
 fn made(seed: u64, count: SheetCount) -> Puzzle { make(seed, count) else panic("no puzzle") }
@@ -44,12 +45,28 @@ test "every size has its sheets, each with its own look, and a cat partway throu
   expect_fair_pile(puzzle.pile)
 }
 
+test "every size of every level gives a fair pile with that rating" {
+  set_time_limit(600s)
+  level = each(Level.all)
+  count = each(level.min_sheets..=level.max_sheets)
+  puzzle = make(1, count, level) else panic("no puzzle")
+  expect level_of(puzzle) == level and puzzle.pile.sheets.size == count
+  expect_fair_pile(puzzle.pile)
+}
+
 // Larger piles take seconds each.
 type SmallCount = Int where 3 <= it <= 5
 
 test "any seed gives a fair pile" (seed: u64, count: SmallCount) {
   set_time_limit(120s)
   expect_fair_pile(made(seed, count).pile)
+}
+
+test "any seed gives an easy pile, and a medium one" (seed: u64, count: SmallCount, is_easy: Bool) {
+  set_time_limit(120s)
+  puzzle = make(seed, count, if is_easy { :easy } else { :medium }) else panic("no puzzle")
+  expect difficulties(puzzle).all(step => step is :plain) == is_easy
+  expect_fair_pile(puzzle.pile)
 }
 
 test "a sheet can't land over any edge of the desk, or on the bottle" {

@@ -7,7 +7,12 @@ import ./region { Region }
 import ./view { PrintView }
 
 pub type Difficulty = plain | middling | tricky
-pub type Level = easy | medium | hard
+
+pub table Level | min_sheets: Int | max_sheets: Int | default_sheets: Int {
+  easy          | 3               | 8               | 5
+  medium        | 3               | 12              | 7
+  hard          | 6               | 9               | 7
+}
 
 // A print is all on a main piece if no more than this, in square millimeters, is missing from it.
 const max_stray_ink = 0.1
@@ -24,10 +29,11 @@ const min_tricky_gap = 3.0
 const hard_tricky_steps = 2
 
 pub fn level_of(puzzle: Puzzle) -> Level {
-  steps = difficulties(puzzle)
-  if steps.all(step => step is :plain) { return :easy }
-  if steps.count(step => step is :tricky) >= hard_tricky_steps { :hard } else { :medium }
+  if difficulties(puzzle).all(step => step is :plain) { return :easy }
+  if tricky_steps(puzzle) >= hard_tricky_steps { :hard } else { :medium }
 }
+
+pub fn tricky_steps(puzzle: Puzzle) -> Size { difficulties(puzzle).count(step => step is :tricky) }
 
 // Rates the step from each event to the next.
 pub fn difficulties(puzzle: Puzzle) -> List<Difficulty> {
