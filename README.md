@@ -12,12 +12,14 @@ stages.
     stet build
     tmp/main --seed 42 --out puzzle.svg --key key.svg
     tmp/main --sheets 4 > short.svg
+    tmp/main --level easy > easy.svg
     tmp/main --seed 1013 --sheets 4 --rate
 
 | Option | Meaning |
 |-|-|
 | `--seed N` | Which puzzle to make. It's random if left out, and is printed at the foot of both pages. |
-| `-n`, `--sheets N` | From 3 to 12 sheets, and 7 by default. Twelve can take several seconds. |
+| `-n`, `--sheets N` | From 3 to 12 sheets, and 7 by default, unless a level says otherwise. Twelve can take several seconds. |
+| `--level LEVEL` | Makes an `easy`, `medium` or `hard` puzzle, and says so on both pages. See Levels below. |
 | `-o`, `--out PATH` | Saves the puzzle instead of printing it. |
 | `--key PATH` | Saves the key too. |
 | `--rate` | Prints the answer, each step's rating and the puzzle's, instead of the puzzle. `--out` and `--key` still save the pages. |
@@ -41,6 +43,19 @@ A **step** joins an event to the one before. It's **plain** if any clue that cou
 A step between two sheets is **tricky** if their main pieces are at least 3 mm apart. Every other
 step is **middling**. A puzzle is **easy** if every step is plain, **hard** if at least two are
 tricky, and otherwise **medium**. All of this is judged in the finished picture.
+
+## Levels
+
+`--level` makes a puzzle with that rating, or fails. It never offers another level. To make a puzzle
+again, give the seed, the number of sheets and any level from its foot.
+
+| Level | Sheets allowed | Default |
+|-|-|-|
+| easy | 3 to 8 | 5 |
+| medium | 3 to 12 | 7 |
+| hard | 6 to 9 | 7 |
+
+A hard puzzle can take several seconds. Its page warns that a sheet may show in more than one place.
 
 ## How sure it is
 

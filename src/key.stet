@@ -3,10 +3,11 @@ import markup
 import ./evidence { Clue, clear_radius }
 import ./geometry { Point, distance, heading, point }
 import ./labels { Label, label_radius }
-import ./layout { centered, document, draw_cat, line, margin, page_width, placed }
+import ./layout { centered, document, draw_cat, foot, line, margin, page_width, placed }
 import ./picture { draw_desk, draw_label, polygons_path }
 import ./pile { Event, desk, desk_height, desk_width }
 import ./puzzle { Puzzle, cat_walks_partway }
+import ./rating { Level }
 
 const highlight = "#c8102e"
 const ring_radius = clear_radius + 1.0
@@ -20,7 +21,7 @@ const stages_height = 146.0
 const caption_height = 9.0
 const gutter = 4.0
 
-pub fn page(puzzle: Puzzle, seed: u64) -> Text {
+pub fn page(puzzle: Puzzle, seed: u64, level: Level? = none) -> Text {
   proved require cat_walks_partway(puzzle.answer)
 
   steps = reasons(puzzle)
@@ -32,7 +33,7 @@ pub fn page(puzzle: Puzzle, seed: u64) -> Text {
     {list_reasons(steps)}
     {draw_stages(puzzle)}
     """
-  document("How the mess was made", body, seed, puzzle.pile.sheets.size)
+  document("How the mess was made", body, foot(seed, puzzle.pile.sheets.size, level))
 }
 
 pub fn name(event: Event) -> Text {

@@ -2,13 +2,14 @@
 import markup
 import ./geometry { Point, point }
 import ./picture { coordinates, definitions, ink, number }
+import ./rating { Level }
 
 const cat: Html = embed "art/cat.html"
 
 pub const page_width = 210.0
 pub const margin = 12.0
 
-pub fn document(title: Str, body: Html, seed: u64, sheet_count: Size) -> Text {
+pub fn document(title: Str, body: Html, footer: Str) -> Text {
   svg: Html = """
     <svg xmlns="http://www.w3.org/2000/svg" width="210mm" height="297mm" viewBox="0 0 210 297"
       font-family="Arial, Helvetica, sans-serif" fill="{ink}">
@@ -17,13 +18,17 @@ pub fn document(title: Str, body: Html, seed: u64, sheet_count: Size) -> Text {
     <rect width="210" height="297" fill="#fffdf7"/>
     <text x="{margin}" y="21" font-size="11" font-weight="bold">{title}</text>
     {body}
-    {centered(point(page_width / 2.0, 290.0), 2.8, foot(seed, sheet_count))}
+    {centered(point(page_width / 2.0, 290.0), 2.8, footer)}
     </svg>
     """
   svg.xml() + "\n"
 }
 
-pub fn foot(seed: u64, sheet_count: Size) -> Text { "Puzzle {seed}, with {sheet_count} sheets" }
+// Has all that's needed to make the puzzle again.
+pub fn foot(seed: u64, sheet_count: Size, level: Level?) -> Text {
+  words = "Puzzle {seed}, with {sheet_count} sheets"
+  if level is some(asked) { "{words}, {asked.name}" } else { words }
+}
 
 pub fn line(start: Point, size: F64, words: Str) -> Html {
   "<text x=\"{number(start.x)}\" y=\"{number(start.y)}\" font-size=\"{size}\">{words}</text>\n"

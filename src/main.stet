@@ -5,18 +5,37 @@ import ./key
 import ./maker
 import ./puzzle { Puzzle, cat_walks_partway }
 import ./question
+import ./rating { Level }
 import ./report
 
 // Makes a puzzle about overlapping sheets and a cat's inky trail, as an A4 page in SVG.
+// Easy has 3 to 8 sheets (5 by default), medium 3 to 12 (7), and hard 6 to 9 (7).
 data Options {
-  seed: u64?,              // which puzzle to make (a random one if left out)
-  sheets: SheetCount = 7,  // how many sheets fall
-  out: cli.File?,          // save the puzzle here instead of printing it
-  key: cli.File?,          // save the answer key here
-  rate: Bool,              // print the answer and how hard each step is, instead of the puzzle
+  seed: u64?,      // which puzzle to make (a random one if left out)
+  sheets: Int?,    // how many sheets fall (with no level, 3 to 12, and 7 by default)
+  level: Level?,   // how hard to make it
+  out: cli.File?,  // save the puzzle here instead of printing it
+  key: cli.File?,  // save the answer key here
+  rate: Bool,      // print the answer and how hard each step is, instead of the puzzle
 }
 
-Options is cli.Cli { sheets as "-n --sheets", out as "-o --out" }
+Options is cli.Cli {
+  sheets as "-n --sheets", out as "-o --out", level as "--level"
+}
+
+fn sheet_count(options: Options) -> SheetCount {
+  level = options.level else {
+    return SheetCount.of(options.sheets else 7)
+      else fail cli.invalid("papers", "--sheets must be 3 to 12")
+  }
+
+  count = options.sheets else level.default_sheets
+  if level.min_sheets <= count <= level.max_sheets { return count }
+  fail cli.invalid(
+    "papers",
+    "--sheets must be {level.min_sheets} to {level.max_sheets} for --level {level.name}",
+  )
+}
 
 table Clash        | message: LogLine {
   key_over_puzzle  | "the key wasn't saved, since it would go to the same file as the puzzle"
@@ -43,13 +62,13 @@ fn write_pages(puzzle: Puzzle, seed: u64, options: Options) {
   // output has open. So this has to be asked both before and after.
   shared_a_file = pages_share_a_file(options)
   if options.out is not none or not options.rate {
-    io.save_or_print(options.out?.path(), add => add(question.page(puzzle, seed)))
+    io.save_or_print(options.out?.path(), add => add(question.page(puzzle, seed, options.level)))
   }
 
   key_file = options.key else return
   if shared_a_file or pages_share_a_file(options) { fail Clash.key_over_puzzle }
 
-  io.save_or_print(key_file.path(), add => add(key.page(puzzle, seed)))
+  io.save_or_print(key_file.path(), add => add(key.page(puzzle, seed, options.level)))
 }
 
 fn write_all(puzzle: Puzzle, seed: u64, options: Options) {
@@ -61,15 +80,18 @@ fn write_all(puzzle: Puzzle, seed: u64, options: Options) {
   }
 
   write_pages(puzzle, seed, options)
-  if options.rate { io.with_stdout(add => add(report.text(puzzle, seed))) }
+  if options.rate {
+    io.with_stdout(add => add(report.text(puzzle, seed, options.level)))
+  }
 }
 
 fn main() -> u8 {
   options = cli.read<Options>("papers") catch e { return cli.report(e) }
+  count = sheet_count(options) catch e { return cli.report(e) }
 
   // A random seed is kept short, since it's read back from the foot of the page.
   seed = options.seed else u64(Random.below(1_000_000))
-  puzzle = maker.make(seed, options.sheets)
+  puzzle = maker.make(seed, count, options.level)
     else return io.report(1, "papers: found no fair pile for seed {seed}, so try another")
 
   write_all(puzzle, seed, options) catch e { return io.report(1, "papers: {e}") }

@@ -136,3 +136,43 @@ test "prints no report if a page can't be saved" with scenarios {
       == CommandResult { exit_code: 1, stderr: "papers: \"gone/p.svg\": no such file or folder\n" }
   })
 }
+
+test "a level has its own default size, and ends each foot and the report's" with scenarios {
+  set_time_limit(120s)
+  (seed, level, count) = each((42, "easy", 5), (42, "medium", 7), (1, "hard", 7))
+  with_tool(() => {
+    foot = "Puzzle {seed}, with {count} sheets, {level}"
+    printed = run_command("--seed {seed} --level {level} --rate --out p.svg --key k.svg").stdout
+    expect printed.starts_with("{foot}\n") and printed.ends_with("\nRating: {level}\n")
+    expect read_file("p.svg")?.count(">{foot}<") == 1 and read_file("k.svg")?.count(">{foot}<") == 1
+  })
+}
+
+test "a wrong level or size says what's allowed, and writes nothing" with scenarios {
+  (arguments, message) = each(
+    ("--level easy -n 2", "--sheets must be 3 to 8 for --level easy"),
+    ("--level easy -n 9", "--sheets must be 3 to 8 for --level easy"),
+    ("--level medium -n 2", "--sheets must be 3 to 12 for --level medium"),
+    ("--level medium -n 13", "--sheets must be 3 to 12 for --level medium"),
+    ("--level hard -n 5", "--sheets must be 6 to 9 for --level hard"),
+    ("--level hard -n 10", "--sheets must be 6 to 9 for --level hard"),
+    ("--level hard -n 13", "--sheets must be 6 to 9 for --level hard"),
+    ("--level tricky", "--level has to be one of easy, medium, hard"),
+    ("-n 13", "--sheets must be 3 to 12"),
+  )
+  with_tool(() => {
+    expect run_command("--seed 1 {arguments} --key k.svg")
+      == CommandResult { exit_code: 2, stderr: "papers: {message} (see --help)\n" }
+    expect read_file("k.svg") is none
+  })
+}
+
+test "the help describes the levels and the report" with scenarios {
+  with_tool(() => {
+    help = run_command("--help").stdout
+    expect help.contains("--level") and help.contains("--rate")
+    for level in Level.all {
+      expect help.contains("{level.min_sheets} to {level.max_sheets}")
+    }
+  })
+}

@@ -1,20 +1,19 @@
 // The page that asks for the order and the moment of the walk.
 import markup
 import ./geometry { point }
-import ./layout { centered, document, draw_cat, line, margin, page_width, placed }
+import ./layout { centered, document, draw_cat, foot, line, margin, page_width, placed }
 import ./picture { draw_desk, draw_view, ink, number }
 import ./pile { Pile, Print, Sheet, desk_width }
 import ./puzzle { Puzzle, cat_walks_partway }
+import ./rating { Level }
 import ./view { View }
 
-pub fn page(puzzle: Puzzle, seed: u64) -> Text {
+pub fn page(puzzle: Puzzle, seed: u64, level: Level? = none) -> Text {
   proved require cat_walks_partway(puzzle.answer)
 
   count = puzzle.pile.sheets.size
-  story = "What a mess! These {count} sheets fell on the desk, one after another. Partway through,"
   body: Html = """
-    {line(point(margin, 29.0), 3.9, story)}
-    {line(point(margin, 34.5), 3.9, "Smudge the cat spilled the ink and walked over whatever was on top.")}
+    {draw_level(level)}{draw_story(count, level)}
     <g id="pile">{placed(point(margin, 41.0), 1.0, draw_desk(puzzle.pile, puzzle.labels))}</g>
     {draw_cat(point(176.0, 39.0), 1.0)}
     {Hint.all.map(draw_hint)}
@@ -24,7 +23,31 @@ pub fn page(puzzle: Puzzle, seed: u64) -> Text {
     {centered(point(page_width / 2.0, 255.5), 3.9, "Write the letters in order, and draw a paw in the box for Smudge’s turn.")}
     {answer_boxes(puzzle.answer.size)}
     """
-  document("Papers on the Desk", body, seed, count)
+  document("Papers on the Desk", body, foot(seed, count, level))
+}
+
+fn draw_level(level: Level?) -> Html {
+  asked = level else return ""
+  """
+    <rect x="123" y="13" width="34" height="8.4" rx="4.2" fill="#ead3ab"/>
+    <g font-weight="bold">{centered(point(140.0, 18.6), 4.0, "Level: {asked.name}")}</g>
+    """
+}
+
+// A hard puzzle's lines move closer together, to fit one more above the desk.
+fn draw_story(count: Size, level: Level?) -> Html {
+  is_hard = level == Level.hard
+  (top, pitch) = if is_hard { (28.2, 4.9) } else { (29.0, 5.5) }
+  opening =
+    "What a mess! These {count} sheets fell on the desk, one after another. Partway through,"
+  story: Html = """
+    {line(point(margin, top), 3.9, opening)}
+    {line(point(margin, top + pitch), 3.9, "Smudge the cat spilled the ink and walked over whatever was on top.")}
+    """
+  if not is_hard { return story }
+
+  tip = "A sheet may peep out in more than one place. Match the patterns!"
+  "{story}<g font-weight=\"bold\">{line(point(margin, top + 2.0 * pitch), 3.9, tip)}</g>"
 }
 
 table Hint    | seen: Str               | meaning: Str {

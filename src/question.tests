@@ -52,3 +52,11 @@ test "the page counts its sheets, and its boxes run from first to last" {
     expect boxes[turn].contains("translate({x} ") and boxes[turn].contains(">{caption}<")
   }
 }
+
+test "the page shows its level, and only a hard one warns of scraps" {
+  level = each(Level.all)
+  expect draw_level(level).text().contains(">Level: {level.name}<")
+  tip = ">A sheet may peep out in more than one place. Match the patterns!<"
+  expect draw_story(7, level).text().contains(tip) == (level is :hard)
+  expect not sample_page().contains("Level") and not sample_page().contains(tip)
+}
