@@ -55,7 +55,9 @@ again, give the seed, the number of sheets and any level from its foot.
 | medium | 3 to 12 | 7 |
 | hard | 6 to 9 | 7 |
 
-A hard puzzle can take several seconds. Its page warns that a sheet may show in more than one place.
+With a level, the key rings a plain clue for every plain step. A hard puzzle can take several seconds.
+Its page warns that a sheet may show in more than one place, and its key names the scraps at each
+tricky step.
 
 ## How sure it is
 

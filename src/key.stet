@@ -7,7 +7,7 @@ import ./layout { centered, document, draw_cat, foot, line, margin, page_width, 
 import ./picture { draw_desk, draw_label, polygons_path }
 import ./pile { Event, desk, desk_height, desk_width }
 import ./puzzle { Puzzle, cat_walks_partway }
-import ./rating { Level }
+import ./rating { Level, difficulty, plain_clues, scraps_at }
 
 const highlight = "#c8102e"
 const ring_radius = clear_radius + 1.0
@@ -24,13 +24,13 @@ const gutter = 4.0
 pub fn page(puzzle: Puzzle, seed: u64, level: Level? = none) -> Text {
   proved require cat_walks_partway(puzzle.answer)
 
-  steps = reasons(puzzle)
+  steps = reasons(puzzle, level)
   ringed: Html = "{draw_desk(puzzle.pile, puzzle.labels)}{draw_rings(puzzle, steps)}"
   body: Html = """
     <g id="answer" font-weight="bold">{line(point(margin, 30.0), 5.5, answer_line(puzzle))}</g>
     {placed(point(margin, 36.0), 0.57, ringed)}
     {draw_cat(point(181.0, 28.0), 0.7)}
-    {list_reasons(steps)}
+    {list_reasons(puzzle, steps, level)}
     {draw_stages(puzzle)}
     """
   document("How the mess was made", body, foot(seed, puzzle.pile.sheets.size, level))
@@ -45,8 +45,9 @@ pub fn name(event: Event) -> Text {
 
 pub fn answer_line(puzzle: Puzzle) -> Text { puzzle.answer.map(name).join(", ") }
 
-// Returns the clue that joins each event to the next.
-fn reasons(puzzle: Puzzle) -> List<Clue> {
+// Returns the clue that joins each event to the next. With a level, it's a plain one if there is
+// one.
+fn reasons(puzzle: Puzzle, level: Level? = none) -> List<Clue> {
   claim result.size == max(puzzle.answer.size - 1, 0)
   claim every i, clue in result {
     clue.earlier == puzzle.answer[i] and clue.later == puzzle.answer[i + 1]
@@ -58,9 +59,11 @@ fn reasons(puzzle: Puzzle) -> List<Clue> {
 
   claim every clue in result { has_most_ink(puzzle.clues, clue) }
 
+  preferred = if level is none { List<Clue>() } else { plain_clues(puzzle) }
   var steps = List<Clue>()
   for turn in 1..puzzle.answer.size {
-    clue = best_clue(puzzle.clues, puzzle.answer[turn - 1], puzzle.answer[turn])
+    (earlier, later) = (puzzle.answer[turn - 1], puzzle.answer[turn])
+    clue = best_clue(preferred, earlier, later) else best_clue(puzzle.clues, earlier, later)
     steps.push(clue else panic("a puzzle's answer is a chain"))
   }
 
@@ -92,14 +95,31 @@ fn explain(clue: Clue) -> Text {
   }
 }
 
+// In a hard key, a tricky step gets a second line.
+fn scrap_tip(puzzle: Puzzle, ringed: Clue, level: Level?) -> Text? {
+  if level != Level.hard or difficulty(puzzle, ringed.earlier, ringed.later) is not :tricky {
+    return none
+  }
+
+  match scraps_at(puzzle, ringed).map(name).sorted() {
+    [only] => "Look for a scrap of {only}."
+    [first, second] => "Look for scraps of {first} and {second}."
+    else => panic("main pieces that are apart can't both be at one spot")
+  }
+}
+
 // The lines, the rings and the stages share their numbers.
-fn list_reasons(steps: [Clue]) -> List<Html> {
+fn list_reasons(puzzle: Puzzle, steps: [Clue], level: Level?) -> List<Html> {
   var sentences: List<Text> = ["{name(steps[0].earlier)} fell on the bare desk."]
   sentences += steps.map(explain)
   pitch = min(10.0, 97.0 / F64(sentences.size))
   List.filled_by(sentences.size, i => {
     at = point(127.0, 40.0 + pitch * F64(i))
     row: Html = "{placed(at, 0.7, badge(i + 1))}{line(at + point(5.5, 1.4), 4.0, sentences[i])}"
+    if i > 0 and scrap_tip(puzzle, steps[i - 1], level) is some(tip) {
+      return "{row}{line(at + point(5.5, 5.4), 3.2, tip)}"
+    }
+
     row
   })
 }

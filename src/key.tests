@@ -4,7 +4,7 @@ import ./goal { SheetCount }
 import ./maker { make }
 import ./pile { Pile, Print }
 import ./probe { clean_paper }
-import ./samples { mid_walk, sandwich, square, without_cat }
+import ./samples { cut_lower, cut_upper, mid_walk, sandwich, square, without_cat }
 
 fn sample() -> Puzzle { Puzzle.of(sandwich()) else panic("it was refused") }
 
@@ -71,6 +71,29 @@ test "of the prints that a sheet hides part of, the key rings the earliest" {
 
   puzzle = Puzzle.of(pile) else panic("it was refused")
   expect puzzle.clues.size == 2 and reasons(puzzle)[0].at == prints[0].center
+}
+
+test "with a level, the key rings the earliest plain print, on a sheet or under it" {
+  // The first print is at a scrap of A, and the other two are at its main piece.
+  (cat_turn, y) = each((0, 40.0), (1, 47.0))
+  var prints = [150.0, 55.0, 35.0].map(x => Print { center: point(x, y), angle: -1.57 })
+  prints.push(Print { center: point(160.0, 120.0), angle: 0.0 })  // B hides its heel.
+  puzzle = Puzzle.of(Pile { ..cut_lower(), cat_turn, prints: mid_walk(prints) })
+    else panic("it was refused")
+  expect reasons(puzzle)[0].at == prints[0].center
+  expect reasons(puzzle, each(Level.all))[0].at == prints[1].center
+}
+
+test "only a hard key names a scrap, and only for a tricky step" {
+  (pile, tip) = each(
+    (cut_lower(), "Look for a scrap of A."),
+    (cut_upper(3.1), "Look for a scrap of B."),
+    (cut_upper(2.9), ""),
+  )
+  puzzle = Puzzle.of(pile) else panic("it was refused")
+  steps = reasons(puzzle, :hard)
+  expect steps.map(clue => scrap_tip(puzzle, clue, :hard) else "") == [tip, ""]
+  expect scrap_tip(puzzle, steps[0], :medium) is none and scrap_tip(puzzle, steps[0], none) is none
 }
 
 test "each stage shows only what has happened by then" {

@@ -45,7 +45,7 @@ pub fn difficulties(puzzle: Puzzle) -> List<Difficulty> {
   steps
 }
 
-fn difficulty(puzzle: Puzzle, earlier: Event, later: Event) -> Difficulty {
+pub fn difficulty(puzzle: Puzzle, earlier: Event, later: Event) -> Difficulty {
   clues = puzzle.clues.filter(clue => clue.earlier == earlier and clue.later == later)
   if clues.any(clue => is_plain(puzzle, clue)) { return :plain }
   if earlier is :cat or later is :cat { return :middling }
@@ -54,9 +54,13 @@ fn difficulty(puzzle: Puzzle, earlier: Event, later: Event) -> Difficulty {
   if gap >= min_tricky_gap { :tricky } else { :middling }
 }
 
+pub fn plain_clues(puzzle: Puzzle) -> List<Clue> {
+  puzzle.clues.filter(clue => is_plain(puzzle, clue))
+}
+
 fn is_plain(puzzle: Puzzle, clue: Clue) -> Bool {
   match clue.sign {
-    :corner => [clue.earlier, clue.later].all(sheet => main_piece(puzzle, sheet).touches(clue.at))
+    :corner => scraps_at(puzzle, clue).is_empty()
     :crossing => false
     :print_on => {
       ink_off(main_piece(puzzle, clue.earlier), print_at(puzzle, clue.at)) <= max_stray_ink
@@ -66,6 +70,13 @@ fn is_plain(puzzle: Puzzle, clue: Clue) -> Bool {
       is_only_cover(cover, ink) and toes_clear_of(cover, ink) >= min_whole_toes
     }
   }
+}
+
+// Returns each of an overlap's two sheets that shows there as a scrap.
+pub fn scraps_at(puzzle: Puzzle, overlap: Clue) -> List<Event> {
+  [overlap.earlier, overlap.later].filter(
+    sheet => not main_piece(puzzle, sheet).touches(overlap.at)
+  )
 }
 
 // Returns the connected part of a sheet that shows and carries its label.
