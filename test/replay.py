@@ -24,9 +24,11 @@ CASES = [
 ROUNDING = 0.005
 
 
-def make(seed, sheets):
+def make(seed, sheets, level=None):
     """Returns the roots of the puzzle and the key."""
     options = f"--seed {seed} --sheets {sheets} --out puzzle.svg --key key.svg"
+    if level:
+        options += f" --level {level}"
     print(options, flush=True)
     assert subprocess.check_output([os.environ["PROGRAM"], *options.split()]) == b""
     return xml.parse("puzzle.svg").getroot(), xml.parse("key.svg").getroot()

@@ -112,7 +112,7 @@ class Reader:
         return found.count((letter, False)) > enough and sum(ink for _, ink in found) > enough
 
 
-def check(key):
+def check(key, reader_class=Reader):
     events = history(key)
     order = [event.name for event in events]
     assert words(key.find(".//*[@id='answer']")) == ", ".join(order)
@@ -126,7 +126,7 @@ def check(key):
     assert len(steps) == len(rings) == len(order) - 1
     assert sorted(badges) == list(range(2, len(order) + 1))
 
-    reader = Reader(events)
+    reader = reader_class(events)
     assert abs(middle(reader.trail[0]) - reader.page.first_print) < 6.2, "the first print has moved"
     for number, sentence in enumerate(steps, 2):
         named = re.findall(rf"\b(?:[A-L]|{CAT})\b", sentence.replace("of a print", CAT))

@@ -1,0 +1,73 @@
+#!/usr/bin/env python3
+"""Rates the pages of each level (rule 7 in NOTES.md), and holds them to all the other rules too."""
+import itertools
+import random
+
+import honest_pictures
+import truthful_key
+from ratings import Rater, level_of
+from replay import ROUNDING, history, make, position, words
+from solve_pages import CAT, solutions
+from truthful_key import BADGE, RING, circles
+
+CASES = [
+    *((42, 5, "easy"), (1, 7, "hard")),  # The owner's cases.
+    *((2, 3, "easy"), (2, 8, "easy"), (2, 3, "medium"), (3, 12, "medium")),
+    *((2, 6, "hard"), (2, 9, "hard")),
+    *((3, 7, "hard"), (5, 7, "hard")),  # Two scraps at a ring, with either one first in the alphabet.
+]
+
+WARNING = "A sheet may peep out in more than one place. Match the patterns!"
+
+
+class LevelReader(Rater):
+    def prints_on(self, letter, doubt):
+        """If any prints are plain, the key chooses among those alone."""
+        counted = super().prints_on(letter, doubt)
+        return {at: ink for at, ink in counted.items() if self.is_plainly_on(letter, at)} or counted
+
+
+def second_lines(key):
+    """Returns the words under each step's sentence, or None."""
+    below = [key[list(key).index(badge) + 2] for badge in circles(key, BADGE)]
+    return [words(line) if line.tag.endswith("text") else None for line in below[1:]]
+
+
+def check_step(rater, pair, ring, second_line, level):
+    if plain := rater.plain_spots(*pair):
+        # Of prints on a sheet, truthful_key checks which is the best. Otherwise it's the first.
+        allowed = plain if pair[1] == CAT else plain[:1]
+        assert any(abs(ring - spot) < ROUNDING for spot in allowed), (pair, ring, plain)
+
+    expected = None
+    if level == "hard" and rater.difficulty(*pair) == "tricky":
+        first, *other = rater.scraps_at(ring, pair)
+        scraps = f"scraps of {first} and {other[0]}" if other else f"a scrap of {first}"
+        expected = f"Look for {scraps}."
+    assert second_line == expected, (pair, second_line, expected)
+
+
+def check(seed, sheets, level):
+    puzzle, key = make(seed, sheets, level)
+    events = history(key)
+    rater, order = Rater(events), [event.name for event in events]
+    pairs = list(itertools.pairwise(order))
+    assert level_of([rater.difficulty(*pair) for pair in pairs]) == level
+    assert solutions(rater.page) == [order]
+
+    assert words(puzzle[-1]) == words(key[-1]) == f"Puzzle {seed}, with {sheets} sheets, {level}"
+    assert f"Level: {level}" in map(words, puzzle)
+    assert (WARNING in map(words, puzzle)) == (level == "hard")
+
+    rings = [position(ring) for ring in circles(key.find("./*/*[@href='#desk']/.."), RING)]
+    for step in zip(pairs, rings, second_lines(key), strict=True):
+        check_step(rater, *step, level)
+
+    honest_pictures.check(puzzle, key)
+    truthful_key.check(key, LevelReader)
+
+
+if __name__ == "__main__":
+    random.seed(0)
+    for case in CASES:
+        check(*case)
