@@ -27,6 +27,32 @@ KNOWN = [
     (18446744073709551615, 7, "F, G, C, D, Smudge, B, E, A", "83494eaa1052", "b94a40799643"),
 ]
 
+# The same, with a level after the number of sheets.
+KNOWN_AT_LEVELS = [
+    (1, 3, "easy", "C, B, Smudge, A", "8335b375b151", "29d07db7a0bb"),
+    (1, 4, "easy", "B, Smudge, C, A, D", "6f6a27dd8a62", "b7863986072a"),
+    (1, 5, "easy", "D, B, E, C, Smudge, A", "dfefd099280d", "5e688cd3c47d"),
+    (1, 6, "easy", "F, B, C, E, Smudge, D, A", "14375a3de000", "4b475da97e3a"),
+    (1, 7, "easy", "G, B, A, D, E, Smudge, C, F", "7ab1f557e23a", "9e24cb61ac25"),
+    (1, 8, "easy", "D, E, C, Smudge, A, G, F, H, B", "12f3fdf0dfd8", "d76dc2198b1c"),
+    (1, 3, "medium", "C, Smudge, A, B", "697bd76df6c9", "5f042d50a8cc"),
+    (1, 4, "medium", "B, D, C, Smudge, A", "54c8a3815213", "6ea4c7cb4eae"),
+    (1, 5, "medium", "C, A, Smudge, E, D, B", "a04c4bc24f2d", "0dd59cfd6e3f"),
+    (1, 6, "medium", "B, F, Smudge, C, A, D, E", "c29e53906414", "086082131f1e"),
+    (1, 7, "medium", "D, E, G, B, Smudge, C, A, F", "44b346c3d9ad", "0df4b649d924"),
+    (1, 8, "medium", "B, G, E, Smudge, C, F, D, H, A", "81107c18be98", "47948c08789d"),
+    (1, 9, "medium", "C, D, B, Smudge, A, H, F, E, I, G", "59d3110ff471", "e0c9cae164bc"),
+    (1, 10, "medium", "H, C, D, G, J, I, B, Smudge, F, A, E", "a9d525843cdc", "89cca9a4760b"),
+    (1, 11, "medium", "A, K, F, Smudge, D, C, B, J, I, G, H, E", "f335bf1f9f9c", "4883982b5dec"),
+    (1, 12, "medium", "J, G, A, D, B, I, H, Smudge, L, C, F, K, E", "7be6b1135b7e", "dc54a7f6015b"),
+    (1, 6, "hard", "A, C, Smudge, F, B, E, D", "abc3719deee8", "e406f18f9742"),
+    (1, 7, "hard", "A, E, Smudge, D, F, C, G, B", "9a78e11bc9d2", "92813aac6e1f"),
+    (1, 8, "hard", "H, G, E, D, C, B, Smudge, F, A", "32c5109018ba", "c240d3fa413c"),
+    (1, 9, "hard", "G, F, B, H, Smudge, D, A, E, C, I", "15757c3ccc6a", "539b552b7f66"),
+    (42, 5, "easy", "D, Smudge, E, C, B, A", "450852d05600", "6d09634e2d10"),
+    (18446744073709551615, 7, "hard", "F, A, C, B, D, Smudge, E, G", "c12a16a92b00", "31c75b3e6726"),
+]
+
 
 def digest(file):
     with open(file, "rb") as page:
@@ -44,4 +70,7 @@ if __name__ == "__main__":
     for seed, sheets, *known in KNOWN:
         found = made(f"--seed {seed} --sheets {sheets}")
         assert found == known, (seed, sheets, found, known)
+    for seed, sheets, level, *known in KNOWN_AT_LEVELS:
+        found = made(f"--seed {seed} --sheets {sheets} --level {level}")
+        assert found == known, (seed, sheets, level, found, known)
     assert made("--seed 42") == made("--seed 42 --sheets 7")
