@@ -3,7 +3,7 @@ import ./evidence { clear_radius }
 import ./order { is_only_order }
 import ./pile { Sheet }
 import ./puzzle { Puzzle }
-import ./rating { Level, level_of, tricky_steps }
+import ./rating { Level, has_level, level_of, tricky_steps }
 
 // There are 12 patterns.
 pub type SheetCount = Int where 3 <= it <= 12
@@ -25,6 +25,8 @@ pub fn Goal.stream(self) -> Int {
 
 // Whether a finished puzzle has the level, or a half-built one is worth going on with.
 pub fn Goal.accepts(self, puzzle: Puzzle) -> Bool {
+  claim if puzzle.pile.sheets.size == @count { result == has_level(puzzle, @level) }
+
   level = @level else return true
   sheets_left = @count - puzzle.pile.sheets.size
   if sheets_left == 0 { return level_of(puzzle) == level }

@@ -4,10 +4,11 @@ import ./evidence { Clue, clear_radius }
 import ./geometry { Point, distance, heading, point }
 import ./labels { Label, label_radius }
 import ./layout { centered, document, draw_cat, foot, line, margin, page_width, placed }
+import ./order { is_shown }
 import ./picture { draw_desk, draw_label, polygons_path }
 import ./pile { Event, desk, desk_height, desk_width }
 import ./puzzle { Puzzle, cat_walks_partway }
-import ./rating { Level, difficulty, plain_clues, scraps_at }
+import ./rating { Level, difficulties, has_level, plain_clues, scraps_at }
 
 const highlight = "#c8102e"
 const ring_radius = clear_radius + 1.0
@@ -22,7 +23,7 @@ const caption_height = 9.0
 const gutter = 4.0
 
 pub fn page(puzzle: Puzzle, seed: u64, level: Level? = none) -> Text {
-  proved require cat_walks_partway(puzzle.answer)
+  proved require cat_walks_partway(puzzle.answer), has_level(puzzle, level)
 
   steps = reasons(puzzle, level)
   ringed: Html = "{draw_desk(puzzle.pile, puzzle.labels)}{draw_rings(puzzle, steps)}"
@@ -45,8 +46,7 @@ pub fn name(event: Event) -> Text {
 
 pub fn answer_line(puzzle: Puzzle) -> Text { puzzle.answer.map(name).join(", ") }
 
-// Returns the clue that joins each event to the next. With a level, it's a plain one if there is
-// one.
+// Returns the clue that joins each event to the next.
 fn reasons(puzzle: Puzzle, level: Level? = none) -> List<Clue> {
   claim result.size == max(puzzle.answer.size - 1, 0)
   claim every i, clue in result {
@@ -57,17 +57,36 @@ fn reasons(puzzle: Puzzle, level: Level? = none) -> List<Clue> {
     any gathered in puzzle.clues { identical(gathered, clue) }
   }
 
-  claim every clue in result { has_most_ink(puzzle.clues, clue) }
+  claim every clue in result { is_best(puzzle, level, clue) }
 
-  preferred = if level is none { List<Clue>() } else { plain_clues(puzzle) }
   var steps = List<Clue>()
   for turn in 1..puzzle.answer.size {
-    (earlier, later) = (puzzle.answer[turn - 1], puzzle.answer[turn])
-    clue = best_clue(preferred, earlier, later) else best_clue(puzzle.clues, earlier, later)
-    steps.push(clue else panic("a puzzle's answer is a chain"))
+    steps.push(reason(puzzle, level, puzzle.answer[turn - 1], puzzle.answer[turn]))
   }
 
   steps
+}
+
+fn reason(puzzle: Puzzle, level: Level?, earlier: Event, later: Event) -> Clue {
+  claim result.earlier == earlier and result.later == later
+  claim any gathered in puzzle.clues { identical(gathered, result) }
+  claim is_best(puzzle, level, result)
+
+  preferred = if level is none { List<Clue>() } else { plain_clues(puzzle) }
+  has_preferred = preferred.any(clue => clue.earlier == earlier and clue.later == later)
+  best_clue(if has_preferred { preferred } else { puzzle.clues }, earlier, later)
+    else panic("a puzzle's answer is a chain")
+}
+
+// With a level, a step that has plain clues rings the best of those. Any other rings the best of
+// all.
+spec fn is_best(puzzle: Puzzle, level: Level?, ringed: Clue) -> Bool {
+  if level is not none and is_shown(plain_clues(puzzle), ringed.earlier, ringed.later) {
+    has_most_ink(plain_clues(puzzle), ringed)
+      and any plain in plain_clues(puzzle) { identical(plain, ringed) }
+  } else {
+    has_most_ink(puzzle.clues, ringed)
+  }
 }
 
 // No clue for the same step has over 0.1 square millimeters more ink on its sheet.
@@ -95,12 +114,8 @@ fn explain(clue: Clue) -> Text {
   }
 }
 
-// In a hard key, a tricky step gets a second line.
-fn scrap_tip(puzzle: Puzzle, ringed: Clue, level: Level?) -> Text? {
-  if level != Level.hard or difficulty(puzzle, ringed.earlier, ringed.later) is not :tricky {
-    return none
-  }
-
+// Returns the second line for a tricky step.
+fn scrap_tip(puzzle: Puzzle, ringed: Clue) -> Text {
   match scraps_at(puzzle, ringed).map(name).sorted() {
     [only] => "Look for a scrap of {only}."
     [first, second] => "Look for scraps of {first} and {second}."
@@ -116,8 +131,8 @@ fn list_reasons(puzzle: Puzzle, steps: [Clue], level: Level?) -> List<Html> {
   List.filled_by(sentences.size, i => {
     at = point(127.0, 40.0 + pitch * F64(i))
     row: Html = "{placed(at, 0.7, badge(i + 1))}{line(at + point(5.5, 1.4), 4.0, sentences[i])}"
-    if i > 0 and scrap_tip(puzzle, steps[i - 1], level) is some(tip) {
-      return "{row}{line(at + point(5.5, 5.4), 3.2, tip)}"
+    if level == Level.hard and i > 0 and difficulties(puzzle)[i - 1] is :tricky {
+      return "{row}{line(at + point(5.5, 5.4), 3.2, scrap_tip(puzzle, steps[i - 1]))}"
     }
 
     row

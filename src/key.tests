@@ -92,8 +92,11 @@ test "only a hard key names a scrap, and only for a tricky step" {
   )
   puzzle = Puzzle.of(pile) else panic("it was refused")
   steps = reasons(puzzle, :hard)
-  expect steps.map(clue => scrap_tip(puzzle, clue, :hard) else "") == [tip, ""]
-  expect scrap_tip(puzzle, steps[0], :medium) is none and scrap_tip(puzzle, steps[0], none) is none
+  level = each(Level.all)
+  rows = list_reasons(puzzle, steps, level).map(row => row.text())
+  is_named = level is :hard and tip != ""
+  expect rows.map(row => row.contains("Look for")) == [false, is_named, false]
+  expect not is_named or rows[1].contains(">{tip}<")
 }
 
 test "each stage shows only what has happened by then" {

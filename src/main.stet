@@ -5,7 +5,7 @@ import ./key
 import ./maker
 import ./puzzle { Puzzle, cat_walks_partway }
 import ./question
-import ./rating { Level }
+import ./rating { Level, has_level }
 import ./report
 
 // Makes a puzzle about overlapping sheets and a cat's inky trail, as an A4 page in SVG.
@@ -56,7 +56,7 @@ fn pages_share_a_file(options: Options) -> Bool {
 }
 
 fn write_pages(puzzle: Puzzle, seed: u64, options: Options) {
-  proved require cat_walks_partway(puzzle.answer)
+  proved require cat_walks_partway(puzzle.answer), has_level(puzzle, options.level)
 
   // Saving the puzzle may create the file that two names share, or replace the one that standard
   // output has open. So this has to be asked both before and after.
@@ -72,7 +72,7 @@ fn write_pages(puzzle: Puzzle, seed: u64, options: Options) {
 }
 
 fn write_all(puzzle: Puzzle, seed: u64, options: Options) {
-  proved require cat_walks_partway(puzzle.answer)
+  proved require cat_walks_partway(puzzle.answer), has_level(puzzle, options.level)
 
   if options.rate
       and (is_standard_output(options.out?.path()) or is_standard_output(options.key?.path())) {

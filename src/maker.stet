@@ -5,7 +5,7 @@ import ./geometry { Point, heading, point, total_area }
 import ./goal { Goal, SheetCount }
 import ./pile { Event, Pattern, Pile, Sheet, desk, desk_height, desk_width, print_radius }
 import ./puzzle { Puzzle, cat_walks_partway }
-import ./rating { Level }
+import ./rating { Level, has_level }
 import ./trail { choose_spill, spill_radius, walk }
 import ./view { uncovered }
 
@@ -56,6 +56,7 @@ spec fn needs_trail(pile: Pile) -> Bool {
 // Returns none if every pile reaches a dead end.
 pub fn make(seed: u64, count: SheetCount, level: Level? = none) -> Puzzle? {
   claim if result is some(puzzle) { has_own_looks(puzzle.pile.sheets, count) }
+  claim if result is some(puzzle) { has_level(puzzle, level) }
   claim if result is some(puzzle) { cat_walks_partway(puzzle.answer) }
   claim if result is some(puzzle) { all_lie_well(puzzle.pile) and needs_trail(puzzle.pile) }
 
@@ -81,6 +82,7 @@ pub fn make(seed: u64, count: SheetCount, level: Level? = none) -> Puzzle? {
 
 fn build(edit rng: Rng, goal: Goal, cat_turn: Size) -> Puzzle? {
   claim if result is some(puzzle) { has_own_looks(puzzle.pile.sheets, goal.count) }
+  claim if result is some(puzzle) { has_level(puzzle, goal.level) }
   claim if result is some(puzzle) { all_lie_well(puzzle.pile) and needs_trail(puzzle.pile) }
   claim if result is some(puzzle) {
     puzzle.pile.cat_turn == cat_turn and puzzle.pile.prints.is_empty() == (cat_turn >= goal.count)
@@ -93,6 +95,7 @@ fn build(edit rng: Rng, goal: Goal, cat_turn: Size) -> Puzzle? {
   for turn in 0..goal.count {
     invariant puzzle.pile.sheets.size == turn and puzzle.pile.cat_turn == cat_turn
     invariant puzzle.pile.prints.is_empty() == (cat_turn >= turn)
+    invariant if turn == goal.count { has_level(puzzle, goal.level) }
 
     // Each drop is checked against those before it, and no later event moves a sheet.
     invariant all_lie_well(puzzle.pile) and needs_trail(puzzle.pile)
@@ -156,13 +159,15 @@ spec fn is_dropped_on(pile: Pile, blank: Sheet, after: Pile) -> Bool {
 
 // Of a few fair drops, keeps the one that's nearest the goal, and then covers the most bare desk.
 fn drop_sheet(edit rng: Rng, goal: Goal, before: Puzzle, blank: Sheet) -> Puzzle? {
-  claim if result is some(puzzle) { is_dropped_on(before.pile, blank, puzzle.pile) }
+  claim if result is some(puzzle) {
+    is_dropped_on(before.pile, blank, puzzle.pile) and goal.accepts(puzzle)
+  }
 
   pile = before.pile
   outlines = pile.sheets.map(earlier => earlier.outline())
   var best: Puzzle? = none, best_score = (0, -1.0), choices_left = goal.choices(before)
   for _ in 0..tries_for_each_event {
-    invariant if best is some(kept) { is_dropped_on(pile, blank, kept.pile) }
+    invariant if best is some(kept) { is_dropped_on(pile, blank, kept.pile) and goal.accepts(kept) }
 
     center = point(desk_width * rng.float(), desk_height * rng.float())
     sheet = Sheet { ..blank, center, angle: pi * (rng.float() - 0.5) }

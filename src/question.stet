@@ -5,11 +5,11 @@ import ./layout { centered, document, draw_cat, foot, line, margin, page_width, 
 import ./picture { draw_desk, draw_view, ink, number }
 import ./pile { Pile, Print, Sheet, desk_width }
 import ./puzzle { Puzzle, cat_walks_partway }
-import ./rating { Level }
+import ./rating { Level, has_level }
 import ./view { View }
 
 pub fn page(puzzle: Puzzle, seed: u64, level: Level? = none) -> Text {
-  proved require cat_walks_partway(puzzle.answer)
+  proved require cat_walks_partway(puzzle.answer), has_level(puzzle, level)
 
   count = puzzle.pile.sheets.size
   body: Html = """

@@ -1,6 +1,7 @@
 // Says how hard each step of a puzzle is to see, and so how hard the whole puzzle is.
 import ./evidence { Clue }
 import ./geometry { Point, total_area }
+import ./order { fits, is_arrangement, is_chain, is_shown, no_other_order_fits }
 import ./pile { Event }
 import ./puzzle { Puzzle }
 import ./region { Region }
@@ -28,26 +29,64 @@ const min_tricky_gap = 3.0
 
 const hard_tricky_steps = 2
 
+// Any puzzle will do if no level was asked for.
+pub spec fn has_level(puzzle: Puzzle, level: Level?) -> Bool {
+  level is none or level == level_of(puzzle)
+}
+
 pub fn level_of(puzzle: Puzzle) -> Level {
+  claim (result == Level.easy) == every step in difficulties(puzzle) { step == Difficulty.plain }
+  claim (result == Level.hard) == (difficulties(puzzle).count_of(Difficulty.tricky) >= 2)
+
   if difficulties(puzzle).all(step => step is :plain) { return :easy }
   if tricky_steps(puzzle) >= hard_tricky_steps { :hard } else { :medium }
+}
+
+// A reader who sees only the plain clues of an easy puzzle is still left with just its answer.
+pub proof fn plain_clues_solve_an_easy_puzzle(puzzle: Puzzle, guess: [Event]) {
+  require level_of(puzzle) == Level.easy, is_arrangement(guess, puzzle.answer)
+  claim fits(guess, plain_clues(puzzle)) == (guess == puzzle.answer)
+
+  plain = plain_clues(puzzle)
+  prove is_chain(puzzle.answer, plain)
+  if fits(guess, plain) { no_other_order_fits(puzzle.answer, guess, plain) }
 }
 
 pub fn tricky_steps(puzzle: Puzzle) -> Size { difficulties(puzzle).count(step => step is :tricky) }
 
 // Rates the step from each event to the next.
 pub fn difficulties(puzzle: Puzzle) -> List<Difficulty> {
+  claim result.size == max(puzzle.answer.size - 1, 0)
+  claim every i, step in result {
+    (step == Difficulty.plain)
+      == is_shown(plain_clues(puzzle), puzzle.answer[i], puzzle.answer[i + 1])
+  }
+
+  claim every i, step in result {
+    step == difficulty(puzzle, plain_clues(puzzle), puzzle.answer[i], puzzle.answer[i + 1])
+  }
+
+  plain = plain_clues(puzzle)
   var steps = List<Difficulty>()
   for turn in 1..puzzle.answer.size {
-    steps.push(difficulty(puzzle, puzzle.answer[turn - 1], puzzle.answer[turn]))
+    steps.push(difficulty(puzzle, plain, puzzle.answer[turn - 1], puzzle.answer[turn]))
   }
 
   steps
 }
 
-pub fn difficulty(puzzle: Puzzle, earlier: Event, later: Event) -> Difficulty {
-  clues = puzzle.clues.filter(clue => clue.earlier == earlier and clue.later == later)
-  if clues.any(clue => is_plain(puzzle, clue)) { return :plain }
+fn difficulty(puzzle: Puzzle, plain: [Clue], earlier: Event, later: Event) -> Difficulty {
+  claim (result == Difficulty.plain) == is_shown(plain, earlier, later)
+
+  // The gap is written out, so that a slip in the constant breaks the proof.
+  claim if result != Difficulty.plain {
+    (result == Difficulty.tricky)
+      == (earlier != Event.cat
+        and later != Event.cat
+        and main_piece(puzzle, earlier).gap_to(main_piece(puzzle, later)) >= 3.0)
+  }
+
+  if plain.any(clue => clue.earlier == earlier and clue.later == later) { return :plain }
   if earlier is :cat or later is :cat { return :middling }
 
   gap = main_piece(puzzle, earlier).gap_to(main_piece(puzzle, later))
