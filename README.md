@@ -81,22 +81,30 @@ the size below. The functions that measure distances, angles, areas and overlaps
 - The sheets just before and just after the walk don't overlap.
 - Each sheet of every clue shows at least 90 mm² of clean paper within 12 mm of it.
 - An overlap that counts is at least 20 mm from the middle of the spill.
+- A puzzle has the level that was asked for, and neither page can be drawn with another.
+- An easy puzzle's plain clues alone fit its answer and no other order.
+- A hard puzzle has at least two steps between sheets whose main pieces are at least 3 mm apart.
+- With a level, the key chooses a plain clue for every step that has one.
 - No clue for a step records over 0.1 mm² more ink on its sheet than the one that the key chooses.
+  For a plain step of a puzzle with a level, only the plain clues are compared.
 
 The proofs stop at the pile, its labels and its list of clues. They don't say that a gathered clue
 can really be seen, that the search ever succeeds, or anything about the SVG.
 
-**Checked on every run.** The proofs about the order, the labels' room and where sheets lie hold
-because the search tests each drop, and throws away those that fail. If none is left, it gives up.
+**Checked on every run.** The proofs about the order, the labels' room, where sheets lie and the level
+hold because the search tests each drop, and throws away those that fail. If none is left, it gives up.
 In the same way, each clue is tested against its rules as it's gathered.
 
 **Only tested**
 - Which pieces show, and which clues are large and clear enough. Both are compared with a replay of
   random piles at single spots, and the sizes of a clue in NOTES.md are tried from both sides.
 - That a clue records the right amount of ink, and that the key rings the earliest of tied prints.
+- Finding a main piece, and which clues are plain. The first is compared with a flood of random grids,
+  and each limit under Ratings is tried from both sides.
 - That the search finds a pile, that five prints show whole, and that the letters spell nothing rude.
 - That each hint's words fit its picture.
-- That neither page takes the other's place, by any name or redirection (test/separate_pages.py).
+- That neither page takes the other's place or the report's, by any name or redirection
+  (test/separate_pages.py).
 - The pages of the built program, for a puzzle of each size and a few awkward ones:
 
 | Script in test/ | What it expects |
@@ -104,6 +112,9 @@ In the same way, each clue is tested against its rules as it's gathered.
 | solve_pages.py | From the puzzle's SVG alone, the labels are clear and only the key's answer fits, without the first print. |
 | honest_pictures.py | Every picture of the desk shows just the paper, edges and ink that a replay does. |
 | truthful_key.py | Each sentence is about its step, and is true at the ring nearest to its number. Each ring has its clean paper, and isn't the first print or an overlap by the spill. A print that's ringed on a sheet is the best there. |
-| known_seeds.py | Thirteen puzzles and their keys match their recorded pages, byte for byte. |
+| true_ratings.py | The report agrees with a separate rating of the saved pages, which are the same as without `--rate`. |
+| level_pages.py | At each level's smallest and largest size, the pages have that rating and meet the first three rows. Plain steps ring plain clues, and a hard key names the right scraps. |
+| known_seeds.py | Puzzles and keys of every size, at every level and none, match their recorded pages, byte for byte. |
 
-The scripts read the SVG's shapes, and nothing tests how a browser or a printer renders them.
+The scripts read the SVG's shapes, and nothing tests how a browser or a printer renders them, or that
+words don't overlap.
