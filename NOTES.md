@@ -1,7 +1,9 @@
 # Notes
 
 ## Open questions
-None.
+- The sticker's usual place sometimes hides a label or a clue, against rules 1, 2, 3 and 7, and rule 9
+  forbids another pile. So on those puzzles the sticker moves, as the last section says. Is that what
+  the magazine wants, or would it rather be told to try another seed?
 
 ## Rules that must always hold
 1. At every level, or none, what I can see allows exactly one order, including the cat's turn, and
@@ -16,6 +18,9 @@ None.
    may change how the key is drawn, but never its order.
 7. I get the level that I asked for: an easy puzzle can be solved from plain clues alone, and a hard
    one has at least two tricky steps.
+8. A puzzle page made with `--answer-page` has one sticker, which gives my page number and can be read
+   whole.
+9. Asking for a sticker never gives me a different pile, answer or key.
 
 ## Other rules
 Sizes are on a page printed at full A4.
@@ -38,7 +43,7 @@ Sizes are on a page printed at full A4.
 - At least five prints show whole.
 - The letters are shuffled, and never run A, B, C or spell one of a few rude words.
 - The puzzle's file lists the sheets alphabetically, and draws nothing that's buried. It may cut its
-  pieces along buried edges.
+  pieces along buried edges, and it still draws what a sticker covers.
 - For a print on a sheet, the key rings the one that shows the most ink there, of those that count.
   Prints within 0.1 mm² of the most are tied, and the earliest in the walk wins.
 - In the key, a number touches its own ring. If there's room, it's no nearer to another ring and
@@ -56,3 +61,15 @@ Ratings and levels, which README.md defines:
 - Each level gives a seed a pile of its own, unrelated to its pile at another level or with none.
 - `--rate` writes nothing if a page would go to standard output's file or stream. If both pages
   would go to one other place, the puzzle is kept there, and the command fails with no report.
+
+The sticker:
+- It hides what's under it as a sheet would, so that isn't clean paper, and it can cut a scrap off a
+  main piece. No clue counts within 6.2 mm of it, which is the reach of a print.
+- A place is fair if the sticker is over 2.5 mm from every label and 14 mm from the middle of the
+  spill, and five prints still show whole. What's left showing must also give the same key and the
+  same rating for each step, so it never hides a clue that the key rings.
+- It takes its usual place if that's fair. Otherwise it tries the same spot in the bottom left, top
+  right and top left corners. Then it takes the fair place nearest to its usual one, on a 2 mm grid
+  and at least 2 mm inside the desk.
+- If no place is fair, the command fails and writes nothing. `--rate` without `--out` makes no puzzle
+  page, so it needs no place.
