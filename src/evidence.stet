@@ -80,6 +80,11 @@ pub fn gather(view: View, labels: [Label]) -> List<Clue> {
     clues += inked.filter(clue => is_recognizable(view, labels, shown, clue.at))
   }
 
+  // A sticker mustn't touch a clue's print, or come any nearer to an overlap.
+  if view.sticker is some(sticker) {
+    clues.retain(clue => sticker.distance_to(clue.at) >= print_radius)
+  }
+
   clues
 }
 

@@ -76,10 +76,11 @@ pub fn rectangle(center: Point, width: F64, height: F64, angle: F64 = 0.0) -> Po
   upright.placed(center, angle)
 }
 
+pub const oval_sides = 20
+
 pub fn oval(center: Point, width: F64, height: F64, angle: F64 = 0.0) -> Polygon {
-  sides = 20
   radii = point(width, height) / 2.0
-  corners = List.filled_by(sides, i => heading(tau * F64(i) / F64(sides)) * radii)
+  corners = List.filled_by(oval_sides, i => heading(tau * F64(i) / F64(oval_sides)) * radii)
   Polygon { corners }.placed(center, angle)
 }
 

@@ -1,9 +1,10 @@
 // A pile that is fair to ask about. Only this module can make one, and the pages draw nothing else.
 import ./evidence { Clue, gather }
 import ./geometry { distance }
-import ./labels { Label, has_room, place_labels }
+import ./labels { Label, has_room, place_labels, room_needed }
 import ./order { fits, is_arrangement, is_chain, is_only_order, no_other_order_fits }
 import ./pile { Event, Pile, is_history }
+import ./sticker { Sticker }
 import ./view { View }
 
 pub type Puzzle {
@@ -34,7 +35,7 @@ spec fn avoids_spill(pile: Pile, clue: Clue) -> Bool {
 // The view and the clues belong to this very pile and these labels, and not to an earlier draft.
 spec fn is_read_from(pile: Pile, view: View, labels: [Label], clues: List<Clue>) -> Bool {
   opaque
-  identical(view, View(pile)) and identical(clues, gather(view, labels))
+  identical(view, View(pile, view.sticker)) and identical(clues, gather(view, labels))
 }
 
 // The search also holds puzzles that are half built, and the cat may not have walked in those.
@@ -56,6 +57,17 @@ pub fn Puzzle.of(pile: Pile) -> Puzzle? {
   answer = pile.events()
   if not is_only_order(answer, clues) { return none }
   Puzzle { pile, view, labels, clues, answer }
+}
+
+// Returns the puzzle that's left showing around a sticker, with its labels where they were. Returns
+// none if the sticker crowds a label, or leaves the order in doubt.
+pub fn Puzzle.under(self, sticker: Sticker) -> Puzzle? {
+  if not @labels.all(label => sticker.distance_to(label.at) > room_needed) { return none }
+
+  view = View(@pile, sticker)
+  clues = gather(view, @labels)
+  if not is_only_order(@answer, clues) { return none }
+  Puzzle { ..self, view, clues }
 }
 
 // A reader who follows the clues can't be marked wrong, and one who defies them can't be right.

@@ -4,6 +4,7 @@ import ./geometry { Point, distance, point }
 import ./labels { Label }
 import ./pile { Pile, Print, Sheet }
 import ./probe { clearance }
+import ./sticker { Sticker }
 
 const spill = point(16.0, 16.0)
 
@@ -16,6 +17,8 @@ pub fn spanning(letter: Char, left: F64, top: F64, right: F64, bottom: F64) -> S
   middle = square(letter, (left + right) / 2.0, (top + bottom) / 2.0)
   Sheet { ..middle, width: right - left, height: bottom - top }
 }
+
+pub fn sticker_at(x: F64, y: F64) -> Sticker { Sticker { page: 34, center: point(x, y) } }
 
 pub fn without_cat(sheets: [Sheet]) -> Pile {
   Pile { sheets, cat_turn: sheets.size, spill, prints: [] }

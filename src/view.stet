@@ -1,6 +1,7 @@
 // The pieces of a pile that show from above. The pictures and the evidence both come from these.
 import ./geometry { Point, Polygon, Segment, total_area }
 import ./pile { Pile, Print, Sheet, desk }
+import ./sticker { Sticker }
 
 // What shows of one sheet's paper and of its outline.
 pub data SheetView { sheet: Sheet, pieces: List<Polygon>, edges: List<Segment> }
@@ -9,17 +10,19 @@ pub data SheetView { sheet: Sheet, pieces: List<Polygon>, edges: List<Segment> }
 pub data PrintView { print: Print, step: Size, pieces: List<Polygon> }
 
 // The sheets run from the bottom up. Prints that are wholly buried are left out.
-pub data View { sheets: List<SheetView>, prints: List<PrintView>, spill: Point }
+pub data View { sheets: List<SheetView>, prints: List<PrintView>, spill: Point, sticker: Sticker? }
 
-pub fn View.new(pile: Pile) -> View {
+pub fn View.new(pile: Pile, sticker: Sticker? = none) -> View {
   claim result.sheets.size == pile.sheets.size
   claim every layer, shown in result.sheets { identical(shown.sheet, pile.sheets[layer]) }
-  claim identical(result.spill, pile.spill)
+  claim identical(result.spill, pile.spill) and identical(result.sticker, sticker)
   claim every shown in result.prints {
     shown.step < pile.prints.size and identical(shown.print, pile.prints[shown.step])
   }
 
-  outlines = pile.sheets.map(sheet => sheet.outline())
+  var outlines = pile.sheets.map(sheet => sheet.outline())
+  if sticker is some(top) { outlines.push(top.outline()) }
+
   var sheets = List<SheetView>(), prints = List<PrintView>()
   for layer, sheet in pile.sheets {
     covers = outlines[layer + 1..]
@@ -34,7 +37,7 @@ pub fn View.new(pile: Pile) -> View {
     if not pieces.is_empty() { prints.push(PrintView { print, step, pieces }) }
   }
 
-  View { sheets, prints, spill: pile.spill }
+  View { sheets, prints, spill: pile.spill, sticker }
 }
 
 pub fn uncovered(take shapes: List<Polygon>, covers: [Polygon]) -> List<Polygon> {

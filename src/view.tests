@@ -1,5 +1,6 @@
 import random
-import ./probe { covers, look }
+import ./probe { Seen, covers, look }
+import ./sticker { Sticker }
 import ./samples { any_pile, any_spot, sandwich, square, with_print }
 
 test "a later sheet hides paper and ink" {
@@ -29,6 +30,24 @@ test "the pieces show what a replay finds at each spot" (seed: u32) {
   for _ in 0..100 {
     spot = any_spot(edit rng)
     seen = look(pile, spot)
+    for shown in view.sheets {
+      expect shown.shows_at(spot) == (seen.letter == shown.sheet.letter)
+    }
+
+    expect seen.is_inky == view.prints.any(shown => shown.pieces.any(piece => piece.contains(spot)))
+  }
+}
+
+test "a sticker hides the paper and ink under it, and at most 0.25 mm more" (seed: u32) {
+  var rng = random.new(seed)
+  pile = any_pile(edit rng)
+  center = any_spot(edit rng)
+  view = View(pile, Sticker { page: 1, center })
+  for _ in 0..100 {
+    spot = any_spot(edit rng)
+    reach = (spot - center).length()
+    if 18.0 < reach < 18.25 { continue }
+    seen = if reach <= 18.0 { Seen { letter: none, is_inky: false } } else { look(pile, spot) }
     for shown in view.sheets {
       expect shown.shows_at(spot) == (seen.letter == shown.sheet.letter)
     }
