@@ -46,6 +46,13 @@ pub fn name(event: Event) -> Text {
 
 pub fn answer_line(puzzle: Puzzle) -> Text { puzzle.answer.map(name).join(", ") }
 
+// Whether two views of one pile would have the same rings in their keys, and the same words.
+pub fn explains_alike(a: Puzzle, b: Puzzle, level: Level?) -> Bool {
+  (a_steps, b_steps) = (reasons(a, level), reasons(b, level))
+  a_steps.map(clue => clue.at) == b_steps.map(clue => clue.at)
+    and list_reasons(a, a_steps, level) == list_reasons(b, b_steps, level)
+}
+
 // Returns the clue that joins each event to the next.
 fn reasons(puzzle: Puzzle, level: Level? = none) -> List<Clue> {
   claim result.size == max(puzzle.answer.size - 1, 0)

@@ -6,7 +6,7 @@ import ./goal { Goal, SheetCount }
 import ./pile { Event, Pattern, Pile, Sheet, desk, desk_height, desk_width, print_radius }
 import ./puzzle { Puzzle, cat_walks_partway }
 import ./rating { Level, has_level }
-import ./trail { choose_spill, spill_radius, walk }
+import ./trail { choose_spill, min_whole_prints, spill_radius, walk }
 import ./view { uncovered }
 
 const alphabet = "ABCDEFGHIJKL"
@@ -19,9 +19,6 @@ const tries_for_each_event = 1500
 
 // Overlapping sheets are turned at least this far from each other, so their edges stay distinct.
 const min_tilt_degrees = 9.0
-
-// With fewer whole prints left showing, the trail no longer looks like a walk.
-const min_whole_prints = 5
 
 // There are `count` sheets, lettered from A on, and no two share a letter or a pattern.
 spec fn has_own_looks(sheets: [Sheet], count: Int) -> Bool {

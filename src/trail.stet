@@ -15,6 +15,9 @@ const max_turn = 0.25  // radians in one stride
 const min_prints = 14
 const max_prints = 26
 
+// With fewer whole prints left showing, the trail no longer looks like a walk.
+pub const min_whole_prints = 5
+
 pub fn choose_spill(edit rng: Rng) -> Point {
   inset = spill_radius + 2.0
   x = if rng.chance(0.5) { inset } else { desk_width - inset }
