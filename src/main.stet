@@ -3,20 +3,24 @@ import io
 import ./goal { SheetCount }
 import ./key
 import ./maker
+import ./placement
 import ./puzzle { Puzzle, cat_walks_partway }
 import ./question
 import ./rating { Level, has_level }
 import ./report
+import ./sticker { PageNumber }
 
 // Makes a puzzle about overlapping sheets and a cat's inky trail, as an A4 page in SVG.
 // Easy has 3 to 8 sheets (5 by default), medium 3 to 12 (7), and hard 6 to 9 (7).
+// A sticker goes in a bottom corner of the desk, unless it would spoil the puzzle there.
 data Options {
-  seed: u64?,      // which puzzle to make (a random one if left out)
-  sheets: Int?,    // how many sheets fall (with no level, 3 to 12, and 7 by default)
-  level: Level?,   // how hard to make it
-  out: cli.File?,  // save the puzzle here instead of printing it
-  key: cli.File?,  // save the answer key here
-  rate: Bool,      // print the answer and how hard each step is, instead of the puzzle
+  seed: u64?,                // which puzzle to make (a random one if left out)
+  sheets: Int?,              // how many sheets fall (with no level, 3 to 12, and 7 by default)
+  level: Level?,             // how hard to make it
+  out: cli.File?,            // save the puzzle here instead of printing it
+  key: cli.File?,            // save the answer key here
+  rate: Bool,                // print the answer and how hard each step is, instead of the puzzle
+  answer_page: PageNumber?,  // add a sticker that says "Answer on page N"
 }
 
 Options is cli.Cli {
@@ -37,9 +41,10 @@ fn sheet_count(options: Options) -> SheetCount {
   )
 }
 
-table Clash        | message: LogLine {
-  key_over_puzzle  | "the key wasn't saved, since it would go to the same file as the puzzle"
-  page_over_report | "nothing was written, since a page would go to the same file as the report"
+table Clash           | message: LogLine {
+  key_over_puzzle     | "the key wasn't saved, since it would go to the same file as the puzzle"
+  page_over_report    | "nothing was written, since a page would go to the same file as the report"
+  no_room_for_sticker | "nothing was written, since the sticker has no fair place, so try another seed"
 }
 
 Clash is Shown {
@@ -55,6 +60,15 @@ fn pages_share_a_file(options: Options) -> Bool {
   io.is_same_file(options.out?.path() else "/dev/stdout", key_file.path())
 }
 
+// Only this page knows of the sticker, so it can't change the key or the report.
+fn puzzle_page(puzzle: Puzzle, seed: u64, options: Options) -> Text {
+  proved require cat_walks_partway(puzzle.answer), has_level(puzzle, options.level)
+
+  number = options.answer_page else return question.page(puzzle, seed, options.level)
+  covered = placement.add_sticker(puzzle, options.level, number) else fail Clash.no_room_for_sticker
+  question.page(covered, seed, options.level)
+}
+
 fn write_pages(puzzle: Puzzle, seed: u64, options: Options) {
   proved require cat_walks_partway(puzzle.answer), has_level(puzzle, options.level)
 
@@ -62,7 +76,8 @@ fn write_pages(puzzle: Puzzle, seed: u64, options: Options) {
   // output has open. So this has to be asked both before and after.
   shared_a_file = pages_share_a_file(options)
   if options.out is not none or not options.rate {
-    io.save_or_print(options.out?.path(), add => add(question.page(puzzle, seed, options.level)))
+    page = puzzle_page(puzzle, seed, options)
+    io.save_or_print(options.out?.path(), add => add(page))
   }
 
   key_file = options.key else return

@@ -176,3 +176,69 @@ test "the help describes the levels and the report" with scenarios {
     }
   })
 }
+
+// Returns the page without its sticker, and the sticker.
+fn peel(page: Str) -> (Text, Text) {
+  (before, some(rest)) = page.cut_text("<g id=\"sticker\">") else panic("no sticker")
+  (sticker, some(after)) = rest.cut_text("</g>\n</g>\n") else panic("the sticker has no end")
+  (before + after, sticker)
+}
+
+test "the owner's cases have a sticker in its usual place, and nothing else changes"
+    with scenarios {
+  set_time_limit(120s)
+  report = """
+    Puzzle 3, with 5 sheets, easy
+    Answer: A, D, C, Smudge, B, E
+    2. D: plain
+    3. C: plain
+    4. Smudge: plain
+    5. B: plain
+    6. E: plain
+    Rating: easy
+
+    """
+
+  // The desk's corner is at (12, 41) on the page.
+  (left, right) = ("translate(34 189)", "translate(176 189)")
+  (arguments, number, place, stdout) = each(
+    ("--seed 4", 34, right, ""),
+    ("--seed 10", 1, left, ""),
+    ("--seed 7", 999, right, ""),
+    ("--seed 3 --level easy --rate", 12, left, report),
+    ("--seed 2 --level hard", 48, right, ""),
+  )
+  with_tool(() => {
+    expect run_command("{arguments} --answer-page {number} --out puzzle.svg --key key.svg")
+      == CommandResult { stdout }
+    expect run_command("{arguments} --out p.svg --key k.svg") == CommandResult { stdout }
+    (rest, sticker) = peel(read_file("puzzle.svg") else panic("no puzzle"))
+    expect read_file("p.svg") == rest and read_file("k.svg") == read_file("key.svg")
+    for part in [place, "<circle r=\"18\"", ">Answer on<", ">page {number}<"] {
+      expect sticker.count(part) == 1
+    }
+  })
+}
+
+test "a printed puzzle has its sticker too, with no leading zeros" with scenarios {
+  with_tool(() => {
+    expect run_command("--seed 4 -n 3 --answer-page 007").stdout.count(">page 7<") == 1
+  })
+}
+
+test "a wrong page number names the option, and writes nothing" with scenarios {
+  number = each("0", "1000", "back", "-1", "3.5", "1e2", "0x10", "18446744073709551617", "")
+  with_tool(() => {
+    refused = run_command("--seed 4 --out puzzle.svg --key key.svg --answer-page {number}")
+    expect refused.exit_code == 2 and refused.stdout == ""
+    expect refused.stderr.contains("--answer-page")
+    expect read_file("puzzle.svg") is none and read_file("key.svg") is none
+  })
+}
+
+test "the help describes the sticker" with scenarios {
+  with_tool(() => {
+    help = run_command("--help").stdout
+    expect help.contains("--answer-page N") and help.contains("1 to 999")
+  })
+}

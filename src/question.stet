@@ -1,21 +1,23 @@
 // The page that asks for the order and the moment of the walk.
 import markup
-import ./geometry { point }
+import ./geometry { Point, point }
 import ./layout { centered, document, draw_cat, foot, line, margin, page_width, placed }
 import ./picture { draw_desk, draw_view, ink, number }
 import ./pile { Pile, Print, Sheet, desk_width }
 import ./puzzle { Puzzle, cat_walks_partway }
 import ./rating { Level, has_level }
+import ./sticker { Sticker, sticker_radius }
 import ./view { View }
 
 pub fn page(puzzle: Puzzle, seed: u64, level: Level? = none) -> Text {
   proved require cat_walks_partway(puzzle.answer), has_level(puzzle, level)
 
   count = puzzle.pile.sheets.size
+  desk_corner = point(margin, 41.0)
   body: Html = """
     {draw_level(level)}{draw_story(count, level)}
-    <g id="pile">{placed(point(margin, 41.0), 1.0, draw_desk(puzzle.pile, puzzle.labels))}</g>
-    {draw_cat(point(176.0, 39.0), 1.0)}
+    <g id="pile">{placed(desk_corner, 1.0, draw_desk(puzzle.pile, puzzle.labels))}</g>
+    {draw_cat(point(176.0, 39.0), 1.0)}{draw_sticker(puzzle.view.sticker, desk_corner)}
     {Hint.all.map(draw_hint)}
     <g font-weight="bold">
     {centered(point(page_width / 2.0, 249.0), 5.2, "In what order did the sheets fall? And when did Smudge walk?")}
@@ -32,6 +34,19 @@ fn draw_level(level: Level?) -> Html {
     <rect x="123" y="13" width="34" height="8.4" rx="4.2" fill="#ead3ab"/>
     <g font-weight="bold">{centered(point(140.0, 18.6), 4.0, "Level: {asked.name}")}</g>
     """
+}
+
+// It's dark and plain, where a sheet has a pattern and a label is white.
+fn draw_sticker(wanted: Sticker?, desk_corner: Point) -> Html {
+  sticker = wanted else return ""
+  face: Html = """
+    <circle r="{sticker_radius}" fill="#a3123a"/>
+    <g fill="#fff" font-weight="bold">
+    {centered(point(0.0, -1.6), 5.5, "Answer on")}
+    {centered(point(0.0, 5.4), 5.5, "page {sticker.page}")}
+    </g>
+    """
+  "<g id=\"sticker\">{placed(desk_corner + sticker.center, 1.0, face)}</g>\n"
 }
 
 // A hard puzzle's lines move closer together, to fit one more above the desk.

@@ -1,4 +1,3 @@
-import ./geometry { Point }
 import ./pile { Event }
 import ./probe { covers, look }
 import ./samples { sandwich }
