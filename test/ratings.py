@@ -7,8 +7,8 @@ their numbers, so it can misjudge a clue that's within a hair of a limit.
 import collections
 import itertools
 
-from replay import depth, middle
-from solve_pages import CAT, contains, edges
+from replay import Event, depth, middle
+from solve_pages import CAT, STICKER, contains, disc, edges
 from truthful_key import WHOLE_PRINT, Reader, cross, shared_area
 
 Cell = collections.namedtuple("Cell", "letter strip row corners")
@@ -77,7 +77,8 @@ class Rater(Reader):
         super().__init__(events)
         sheets = [event for event in events if event.name != CAT]
         self.outlines = {sheet.name: sheet.shapes[0] for sheet in sheets}
-        shown = list(cells(sheets))
+        stickers = [Event("sticker", [disc(at, STICKER)[1::3]]) for at in self.page.stickers]
+        shown = list(cells(sheets + stickers))
         self.main = {
             letter: flood([cell for cell in shown if cell.letter == letter], label)
             for letter, label in self.page.labels.items()
@@ -107,6 +108,7 @@ class Rater(Reader):
             if depth(below, at) >= 6
             and shared_area(below, above) >= 80
             and abs(at - self.page.spill) >= 20
+            and not self.page.is_covered(at, 6.2)
             and all(abs(at - label) >= 10.5 for label in self.page.labels.values())
             and all(abs(at - center) >= 12.2 for center in self.walk() if self.ink(center))
             and all(gap(self.paper(third), [at]) >= 6 for third in thirds)
@@ -140,6 +142,7 @@ class Rater(Reader):
             for at in self.walk()
             if abs(at - self.page.first_print) > 6.2
             and min(at.real, at.imag, 186 - at.real, 170 - at.imag) > 6.2
+            and not self.page.is_covered(at, 6.2)
             and is_plain(letter, at)
             and self.is_known(letter, at)
         ]

@@ -24,11 +24,13 @@ CASES = [
 ROUNDING = 0.005
 
 
-def make(seed, sheets, level=None):
+def make(seed, sheets, level=None, answer_page=None):
     """Returns the roots of the puzzle and the key."""
     options = f"--seed {seed} --sheets {sheets} --out puzzle.svg --key key.svg"
     if level:
         options += f" --level {level}"
+    if answer_page:
+        options += f" --answer-page {answer_page}"
     print(options, flush=True)
     assert subprocess.check_output([os.environ["PROGRAM"], *options.split()]) == b""
     return xml.parse("puzzle.svg").getroot(), xml.parse("key.svg").getroot()

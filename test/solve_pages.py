@@ -13,6 +13,7 @@ import subprocess
 import xml.etree.ElementTree as xml
 
 CAT = "Smudge"
+STICKER = 18
 DEGREES = range(0, 360, 3)
 
 # Areas are counted in dots of this size, which may be off by SLACK square millimeters.
@@ -74,7 +75,8 @@ def area(rows):
 
 class Page:
     def __init__(self, file):
-        pile = xml.parse(file).find(".//*[@id='pile']")
+        root = xml.parse(file)
+        pile = root.find(".//*[@id='pile']")
         self.papers = {p.get("fill"): polygons(p) for p in pile.findall(".//*[@class='paper']")}
         self.pieces = [
             (pattern, piece, bounds(piece))
@@ -92,7 +94,19 @@ class Page:
         self.spill = complex(x, y)
         self.first_print = self.spill + (17 + 4.2j) * polar(1, degrees)
 
+        # The middle of each sticker, measured from the desk's corner like all the rest.
+        corner = complex(*numbers(pile[0].get("transform"))[:2])
+        self.stickers = [
+            complex(*numbers(sticker[0].get("transform"))[:2]) - corner
+            for sticker in root.findall(".//*[@id='sticker']")
+        ]
+
+    def is_covered(self, spot, margin=0):
+        return any(abs(spot - sticker) < STICKER + margin for sticker in self.stickers)
+
     def pattern_at(self, spot):
+        if self.is_covered(spot):
+            return None
         for pattern, piece, (left, right, top, bottom) in self.pieces:
             if left <= spot.real <= right and top <= spot.imag <= bottom and contains(piece, spot):
                 return pattern
@@ -109,11 +123,14 @@ class Page:
         return None
 
     def is_inky(self, spot):
+        if self.is_covered(spot):
+            return False
         return any(abs(piece[0] - spot) < 7 and contains(piece, spot) for piece in self.ink)
 
     def clean_paper(self, pattern, spot):
-        """Returns how much of a pattern shows within 12 mm, with no ink or label on it."""
+        """Returns how much of a pattern shows within 12 mm, with no ink, label or sticker on it."""
         marks = self.ink + [disc(label, 4.5) for label in self.labels.values()]
+        marks += [disc(sticker, STICKER) for sticker in self.stickers]
         paper, marked = dots(self.papers[pattern], spot), dots(marks, spot)
         near = dots([disc(spot, 12)], spot)
         return area(near[row] & paper[row] & ~marked[row] for row in near)
