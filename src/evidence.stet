@@ -57,7 +57,12 @@ spec fn are_sheets_known(view: View, labels: [Label], clue: Clue) -> Bool {
     and is_known_at(view, labels, clue.later, clue.at)
 }
 
+pub spec fn avoids_sticker(view: View, spot: Point) -> Bool {
+  if view.sticker is some(sticker) { distance(sticker.center, spot) - 18.0 >= 6.2 } else { true }
+}
+
 pub fn gather(view: View, labels: [Label]) -> List<Clue> {
+  claim every clue in result { avoids_sticker(view, clue.at) }
   claim every clue in result { are_sheets_known(view, labels, clue) }
   claim every clue in result {
     if clue.earlier == Event.cat or clue.later == Event.cat {
@@ -77,15 +82,18 @@ pub fn gather(view: View, labels: [Label]) -> List<Clue> {
     }
 
     inked = view.prints.filter_map(print => ink_clue(shown, print))
-    clues += inked.filter(clue => is_recognizable(view, labels, shown, clue.at))
-  }
-
-  // A sticker mustn't touch a clue's print, or come any nearer to an overlap.
-  if view.sticker is some(sticker) {
-    clues.retain(clue => sticker.distance_to(clue.at) >= print_radius)
+    clues += inked.filter(
+      clue => is_uncovered(view, clue.at) and is_recognizable(view, labels, shown, clue.at)
+    )
   }
 
   clues
+}
+
+// A sticker mustn't touch a clue's print, or come any nearer to an overlap.
+fn is_uncovered(view: View, spot: Point) -> Bool {
+  sticker = view.sticker else return true
+  sticker.distance_to(spot) >= print_radius
 }
 
 // Returns the clues that two sheets would give if they were alone on the desk.
@@ -123,7 +131,10 @@ fn bold_crossing(a: Segment, b: Segment) -> Point? {
 
 // Whether two layers can be made out around a spot, with no label, ink or third sheet in the way.
 fn is_in_plain_sight(view: View, labels: [Label], lower: Size, upper: Size, spot: Point) -> Bool {
-  claim if result { distance(view.spill, spot) >= 20.0 }
+  claim if result {
+    distance(view.spill, spot) >= 20.0 and avoids_sticker(view, spot)
+  }
+
   claim if result {
     is_recognizable(view, labels, view.sheets[lower], spot)
       and is_recognizable(view, labels, view.sheets[upper], spot)
@@ -136,6 +147,7 @@ fn is_in_plain_sight(view: View, labels: [Label], lower: Size, upper: Size, spot
   labels.all(label => distance(label.at, spot) >= clear_radius + label_radius)
     and view.prints.all(shown => distance(shown.print.center, spot) >= clear_radius + print_radius)
     and distance(view.spill, spot) >= clear_radius + spill_radius
+    and is_uncovered(view, spot)
     and is_recognizable(view, labels, view.sheets[lower], spot)
     and is_recognizable(view, labels, view.sheets[upper], spot)
 }

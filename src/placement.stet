@@ -2,8 +2,8 @@
 import ./geometry { Point, distance, point }
 import ./key
 import ./pile { desk_height, desk_width }
-import ./puzzle { Puzzle }
-import ./rating { Level, difficulties }
+import ./puzzle { Puzzle, is_under }
+import ./rating { Level, difficulties, level_of }
 import ./sticker { PageNumber, Sticker, sticker_radius }
 import ./trail { min_whole_prints, spill_radius }
 
@@ -13,8 +13,20 @@ const corner_inset = 22.0
 // it.
 const grid_step = 2.0
 
+spec fn is_as_hard(covered: Puzzle, bare: Puzzle) -> Bool {
+  difficulties(covered) == difficulties(bare) and level_of(covered) == level_of(bare)
+}
+
 // Returns the puzzle under its sticker, or none if no place is fair.
 pub fn add_sticker(puzzle: Puzzle, level: Level?, page: PageNumber) -> Puzzle? {
+  claim if result is some(covered) {
+    covered.view.sticker is some(sticker)
+      and sticker.page == page
+      and is_under(covered, puzzle, sticker)
+  }
+
+  claim if result is some(covered) { is_as_hard(covered, puzzle) }
+
   for center in places(puzzle.pile.spill) {
     if fairly_under(puzzle, level, Sticker { page, center }) is some(covered) { return covered }
   }
@@ -23,6 +35,10 @@ pub fn add_sticker(puzzle: Puzzle, level: Level?, page: PageNumber) -> Puzzle? {
 }
 
 fn fairly_under(puzzle: Puzzle, level: Level?, sticker: Sticker) -> Puzzle? {
+  claim if result is some(covered) {
+    is_under(covered, puzzle, sticker) and is_as_hard(covered, puzzle)
+  }
+
   if sticker.distance_to(puzzle.pile.spill) <= spill_radius { return none }
 
   covered = try puzzle.under(sticker)

@@ -1,7 +1,7 @@
 // A pile that is fair to ask about. Only this module can make one, and the pages draw nothing else.
-import ./evidence { Clue, gather }
+import ./evidence { Clue, avoids_sticker, gather }
 import ./geometry { distance }
-import ./labels { Label, has_room, place_labels, room_needed }
+import ./labels { Label, has_room, place_labels, still_fit }
 import ./order { fits, is_arrangement, is_chain, is_only_order, no_other_order_fits }
 import ./pile { Event, Pile, is_history }
 import ./sticker { Sticker }
@@ -22,6 +22,7 @@ pub type Puzzle {
   claim every layer, label in @labels { label.letter == @pile.sheets[layer].letter }
   claim every layer, label in @labels { has_room(@view, layer, label.at) }
   claim every clue in @clues { avoids_spill(@pile, clue) }
+  claim every clue in @clues { avoids_sticker(@view, clue.at) }
 
 // An overlap is 20 mm from the spill's middle, and any other clue is at a print after the first.
 spec fn avoids_spill(pile: Pile, clue: Clue) -> Bool {
@@ -59,12 +60,21 @@ pub fn Puzzle.of(pile: Pile) -> Puzzle? {
   Puzzle { pile, view, labels, clues, answer }
 }
 
+// `covered` has the sticker, and the same pile, labels and answer as `bare`.
+pub spec fn is_under(covered: Puzzle, bare: Puzzle, sticker: Sticker) -> Bool {
+  identical(covered.view.sticker, some(sticker))
+    and identical(covered.pile, bare.pile)
+    and identical(covered.labels, bare.labels)
+    and covered.answer == bare.answer
+}
+
 // Returns the puzzle that's left showing around a sticker, with its labels where they were. Returns
 // none if the sticker crowds a label, or leaves the order in doubt.
 pub fn Puzzle.under(self, sticker: Sticker) -> Puzzle? {
-  if not @labels.all(label => sticker.distance_to(label.at) > room_needed) { return none }
+  claim if result is some(covered) { is_under(covered, self, sticker) }
 
   view = View(@pile, sticker)
+  if not still_fit(view, @labels) { return none }
   clues = gather(view, @labels)
   if not is_only_order(@answer, clues) { return none }
   Puzzle { ..self, view, clues }
