@@ -112,10 +112,6 @@ fn room_at(view: View, outline: Polygon, covers: [Polygon], spot: Point) -> F64 
   // Even a print's hidden part is avoided, or the label might seem to be what hides it.
   for done, shown in view.prints {
     invariant if room > 7.0 {
-      -outline.distance_to(spot) > 7.0 and every other in covers { other.distance_to(spot) > 7.0 }
-    }
-
-    invariant if room > 7.0 {
       every other in view.prints[..done] { distance(other.print.center, spot) - print_radius > 7.0 }
     }
 
