@@ -1,4 +1,5 @@
 import server/scenarios { CommandResult, read_file, run_command }
+import ./samples { sandwich }
 
 fn with_tool(scene: fn()) { scenarios.run(main, autostart: false, scene) }
 
@@ -240,5 +241,28 @@ test "the help describes the sticker" with scenarios {
   with_tool(() => {
     help = run_command("--help").stdout
     expect help.contains("--answer-page N") and help.contains("1 to 999")
+  })
+}
+
+// No known seed leaves the sticker without a place. This pile does, since it has just one print.
+fn main_with_no_room() -> u8 {
+  options = cli.read<Options>("papers") catch e { return cli.report(e) }
+  puzzle = Puzzle.of(sandwich()) else panic("it was refused")
+  write_all(puzzle, 1, options) catch e { return io.report(1, "papers: {e}") }
+
+  0
+}
+
+test "with no fair place nothing is written, unless no puzzle page was asked for" with scenarios {
+  scenarios.run(main_with_no_room, autostart: false, () => {
+    stderr =
+      "papers: nothing was written, since the sticker has no fair place, so try another seed\n"
+    for arguments in ["--key k.svg", "--rate --out p.svg --key k.svg"] {
+      expect run_command("--answer-page 1 {arguments}") == CommandResult { exit_code: 1, stderr }
+      expect read_file("p.svg") is none and read_file("k.svg") is none
+    }
+
+    expect run_command("--answer-page 1 --rate --key k.svg") == run_command("--rate")
+    expect read_file("k.svg") is not none
   })
 }
