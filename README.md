@@ -14,6 +14,7 @@ stages.
     tmp/main --sheets 4 > short.svg
     tmp/main --level easy > easy.svg
     tmp/main --seed 1013 --sheets 4 --rate
+    tmp/main --seed 4 --answer-page 34 --out puzzle.svg --key key.svg
 
 | Option | Meaning |
 |-|-|
@@ -23,11 +24,12 @@ stages.
 | `-o`, `--out PATH` | Saves the puzzle instead of printing it. |
 | `--key PATH` | Saves the key too. |
 | `--rate` | Prints the answer, each step's rating and the puzzle's, instead of the puzzle. `--out` and `--key` still save the pages. |
+| `--answer-page N` | Puts a sticker on the puzzle that says "Answer on page N", for N from 1 to 999. See The sticker below. |
 
-It exits with 2 for a wrong option, and with 1 if it can't write a page or its search finds no fair
-pile. A closed pipe ends it with 141. The puzzle is written first, so a failure can leave a new puzzle
-beside an old key. With `--rate`, a failure prints no report, and if a page would go where the report
-does, it exits with 1 and writes nothing. NOTES.md says what counts as a clue.
+It exits with 2 for a wrong option, and with 1 if it can't write a page, or finds no fair pile or no
+fair place for the sticker. A closed pipe ends it with 141. The puzzle is written first, so a failure
+can leave a new puzzle beside an old key. With `--rate`, a failure prints no report, and if a page
+would go where the report does, it exits with 1 and writes nothing. NOTES.md says what counts as a clue.
 
 ## Ratings
 
@@ -59,6 +61,18 @@ With a level, the key rings a plain clue for every plain step. A hard puzzle can
 Its page warns that a sheet may show in more than one place, and its key names the scraps at each
 tricky step.
 
+## The sticker
+
+`--answer-page N` puts a round, dark red sticker, 36 mm across, on top of the puzzle's desk. The pile,
+the key, the feet and the report stay as they are, so the key can be made again without the option.
+
+Its usual place is the bottom right corner, with its middle 22 mm from each edge, or the bottom left if
+the ink bottle is at the bottom right. It may cover paper and prints. But if it would crowd a label,
+hide a clue that the key rings, change a step's rating or leave fewer than five whole prints, it moves
+to another corner, or else to the nearest fair place. That happens to about one puzzle in seven with 7
+sheets, and to nearly half with 12. If no place is fair, the command exits with 1 and writes nothing.
+No seed is known to do that.
+
 ## How sure it is
 
 **Proved,** for every puzzle that the search returns
@@ -88,12 +102,19 @@ the size below. The functions that measure distances, angles, areas and overlaps
 - No clue for a step records over 0.1 mm² more ink on its sheet than the one that the key chooses.
   For a plain step of a puzzle with a level, only the plain clues are compared.
 
+**Proved of a puzzle with a sticker,** again as the program measures it
+- It has the page number that was asked for, and the same pile, labels and answer as without it.
+- The clues that are gathered from what still shows fit that answer and no other order.
+- The sticker is more than 7 mm from the middle of every label, and at least 6.2 mm from every clue.
+- Each step has the same rating as without it, and so does the puzzle.
+
 The proofs stop at the pile, its labels and its list of clues. They don't say that a gathered clue
 can really be seen, that the search ever succeeds, or anything about the SVG.
 
 **Checked on every run.** The proofs about the order, the labels' room, where sheets lie and the level
 hold because the search tests each drop, and throws away those that fail. If none is left, it gives up.
-In the same way, each clue is tested against its rules as it's gathered.
+In the same way, each clue is tested against its rules as it's gathered, and each place for the
+sticker before it's taken.
 
 **Only tested**
 - Which pieces show, and which clues are large and clear enough. Both are compared with a replay of
@@ -102,6 +123,8 @@ In the same way, each clue is tested against its rules as it's gathered.
 - Finding a main piece, and which clues are plain. The first is compared with a flood of random grids,
   and each limit under Ratings is tried from both sides.
 - That the search finds a pile, that five prints show whole, and that the letters spell nothing rude.
+- What a sticker hides, and that it finds a place, in the usual corner when that's fair. That it stays on
+  the desk and off the spill, and spares five whole prints and the clues that the key rings.
 - That each hint's words fit its picture.
 - That neither page takes the other's place or the report's, by any name or redirection
   (test/separate_pages.py).
@@ -114,6 +137,7 @@ In the same way, each clue is tested against its rules as it's gathered.
 | truthful_key.py | Each sentence is about its step, and is true at the ring nearest to its number. Each ring has its clean paper, and isn't the first print or an overlap by the spill. A print that's ringed on a sheet is the best there. |
 | true_ratings.py | The report agrees with a separate rating of the saved pages, which are the same as without `--rate`. |
 | level_pages.py | At each level's smallest and largest size, the pages have that rating and meet the first three rows. Plain steps ring plain clues, and a hard key names the right scraps. |
+| sticker_pages.py | There's one sticker, with the right words, and the rest of both pages is unchanged. From what it leaves showing, only the key's answer fits, the key is true and each step has the same rating. |
 | known_seeds.py | Puzzles and keys of every size, at every level and none, match their recorded pages, byte for byte. |
 
 The scripts read the SVG's shapes, and nothing tests how a browser or a printer renders them, or that
