@@ -1,7 +1,10 @@
 #!/usr/bin/env python3
 """Solves and rates puzzles from what their sticker leaves showing (rules 8 and 9 in NOTES.md)."""
 import itertools
+import multiprocessing
+import os
 import re
+import tempfile
 from pathlib import Path
 
 import truthful_key
@@ -78,6 +81,12 @@ def check(seed, sheets, level, number):
     return at == (22 + 148j if page.spill == 170 + 154j else 164 + 148j)
 
 
-if __name__ == "__main__":
-    for case, number in zip(USUAL + MOVED, itertools.cycle([34, 1, 999])):
+def check_in_own_folder(case, number):
+    with tempfile.TemporaryDirectory() as folder:
+        os.chdir(folder)
         assert check(*case, number) == (case in USUAL), case
+
+
+if __name__ == "__main__":
+    with multiprocessing.Pool(4) as pool:
+        pool.starmap(check_in_own_folder, zip(USUAL + MOVED, itertools.cycle([34, 1, 999])), 1)
