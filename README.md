@@ -75,46 +75,45 @@ No seed is known to do that.
 
 ## How sure it is
 
-**Proved,** for every puzzle that the search returns
-- The answer fits the gathered clues and no other order does, including the cat's turn. The clues
-  were gathered from the finished pile and its labels.
-- Every clue about the cat is at a print that comes after the first.
-- The answer is the order in which the pile was really made.
+The proofs are about the pile, its labels and the clues that the program finds. They don't say that a
+reader can see each of those clues, that the program finds every clue, or anything about the SVG.
+Distances, angles, areas and overlaps are as the program measures them, and the measuring is only tested.
+
+**Proved of the answer**
+- Just one order fits the clues, including the cat's turn. It's the order in which the pile was made.
 - The cat walks exactly once, with at least a third of the sheets, rounded down, on each side.
-  Neither page can be drawn for a puzzle in which the cat is missing, first or last.
+- For each step, the key chooses a clue about that event and the one before it.
+- For a print on a sheet, it chooses the one with the most ink there, to within 0.1 mm².
+
+**Proved of the pile and its clues**
 - There are as many sheets as the search was asked for. They're lettered from A on, no two share a
   letter or a pattern, and each has one label, with its own letter.
-- The key chooses one of those clues for each step, about that step's event and the one before it.
-
-**Proved as the program measures it.** These show that no sheet escapes a rule, and that the rule has
-the size below. The functions that measure distances, angles, areas and overlaps are only tested.
 - A label's middle is on a part of its sheet that shows, more than 7 mm from that sheet's edge, from
   the sheets over it and from the prints that show.
-- Every sheet is on the desk, 14 mm from the middle of the spill, and turned 9° from each sheet that
-  it overlaps.
+- Every sheet is on the desk, at least 14 mm from the middle of the spill, and turned at least 9° from
+  each sheet that it overlaps.
 - The sheets just before and just after the walk don't overlap.
-- Each sheet of every clue shows at least 90 mm² of clean paper within 12 mm of it.
-- An overlap that counts is at least 20 mm from the middle of the spill.
-- A puzzle has the level that was asked for, and neither page can be drawn with another.
-- An easy puzzle's plain clues alone fit its answer and no other order.
+- Each sheet in a clue shows at least 90 mm² of clean paper within 12 mm of that clue.
+- The first print is never a clue, nor is an overlap less than 20 mm from the middle of the spill.
+
+**Proved of levels**
+- A puzzle has the level that was asked for, as the program rates it. A clue that it misses can make it
+  rate a step too hard, so a few medium puzzles are really easy. REVIEWS.md has examples.
+- An easy puzzle's plain clues alone allow just its answer. Which clues are plain is only tested.
 - A hard puzzle has at least two steps between sheets whose main pieces are at least 3 mm apart.
-- With a level, the key chooses a plain clue for every step that has one.
-- No clue for a step records over 0.1 mm² more ink on its sheet than the one that the key chooses.
-  For a plain step of a puzzle with a level, only the plain clues are compared.
+- With a level, if a step has plain clues, the key chooses among those alone.
 
-**Proved of a puzzle with a sticker,** again as the program measures it
+**Proved of a puzzle with a sticker**
 - It has the page number that was asked for, and the same pile, labels and answer as without it.
-- The clues that are gathered from what still shows fit that answer and no other order.
-- The sticker is more than 7 mm from the middle of every label, and at least 6.2 mm from every clue.
+- The sticker is more than 7 mm from the middle of every label.
+- The sticker may cover clues, but those that are left allow just that answer. The middle of each is
+  at least 6.2 mm from it.
 - Each step has the same rating as without it, and so does the puzzle.
-
-The proofs stop at the pile, its labels and its list of clues. They don't say that a gathered clue
-can really be seen, that the search ever succeeds, or anything about the SVG.
 
 **Checked on every run.** The proofs about the order, the labels' room, where sheets lie and the level
 hold because the search tests each drop, and throws away those that fail. If none is left, it gives up.
-In the same way, each clue is tested against its rules as it's gathered, and each place for the
-sticker before it's taken.
+In the same way, each clue is tested against its rules as it's found, and each place for the sticker
+before it's taken.
 
 **Only tested**
 - Which pieces show, and which clues are large and clear enough. Both are compared with a replay of
@@ -125,6 +124,7 @@ sticker before it's taken.
 - That the search finds a pile, that five prints show whole, and that the letters spell nothing rude.
 - What a sticker hides, and that it finds a place, in the usual corner when that's fair. That it stays on
   the desk and off the spill, and spares five whole prints and the clues that the key rings.
+- Reading the options, and that a sticker leaves the key and the report as they were.
 - That each hint's words fit its picture.
 - That neither page takes the other's place or the report's, by any name or redirection
   (test/separate_pages.py).
