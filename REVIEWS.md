@@ -53,3 +53,44 @@ this. Rule 6 says that these seeds keep their piles.
 - Odd, repeated and missing values for the options, and page numbers and seeds that are out of range.
 - Saving through symbolic and hard links, to a named pipe, to a missing folder, to a full, closed or
   appended standard output, and both pages to one place.
+
+## 2027-01-08, a second review, of 0384ae5
+
+No new bug. The one above is still there.
+
+### For the owner to decide
+
+- **A blob with no toes can be the only clue to the cat's turn.** In `--seed 26`, step 6 of the key says
+  "D hides part of a print." All that shows is part of the second print's heel, near the puddle, and no
+  other clue puts Smudge before D. It's much like the splash that you had taken out of `--seed 27`, but
+  that rule covers only the first print. Of 4,819 keys, 127 ring a print with under 0.5 mm² of toes
+  showing, and in 38 of those it's the second print.
+- **Two rings in the key can cover each other's clues.** In `--seed 236`, step 7 says "C has a corner on
+  top of A.", and ring 8 is drawn right over that corner. Ring 7 covers step 8's crossing in turn. This
+  happens in 73 of the 4,819 keys, including `--seed 26` at steps 3 and 4. The sentences are true, and
+  the puzzle's page shows both clues.
+- **NOTES.md leaves out that a corner must be 6 mm inside the lower sheet.** In
+  `--seed 104 -n 6 --level medium`, A's corner is 5.4 mm inside B and meets every written rule, but
+  step 5 is middling. Going by NOTES.md, that puzzle is easy, as are 119 of 2,676 medium ones. I take
+  the program to be right, since your own report for `--seed 1035` calls such a step middling (step 8,
+  at 3.6 mm). Nor does NOTES.md say that crossing edges must both run 6 mm past the spot.
+- **Runs that save to the same names at once can leave a puzzle beside another's key,** and all exit
+  with 0. That happened in 2 of 60 tries of three seeds at once. Each file was whole, and the feet differ.
+- **The earlier sheets' letters are tiny in the key's stages:** about 4 pt with 7 sheets, and 3 pt
+  with 12, as in `--seed 3 -n 12`. The sheet that has just fallen has a large one.
+
+### Tried, with nothing else found
+
+- 4,819 puzzles with a sticker, from low seeds, with 3 to 9 sheets, at every level and none. No two
+  shared a pile, and no trail came back over the spill. The scripts' solver and rater agreed with the
+  program on the 536 that they were given.
+- Whether the sticker moves without need. It moved in 603 of those, and each corner that it passed over
+  was unfair by NOTES.md, as measured from the saved pages. I didn't check which grid place is nearest.
+- The release build, on one core and with no sticker, against the plain build with its sticker taken
+  off. Both pages of 450 puzzles were the same, byte for byte.
+- About 20 pages or parts of pages in a second renderer, librsvg, and all twelve patterns in gray in
+  Chromium.
+- Standard output as a socket, a terminal and a deleted file. Saving to `>(command)` and /dev/fd/3, and
+  to names that are 255 bytes long, accented or not UTF-8.
+- A save cut short by a size limit, and a search that's interrupted, which both keep the old file. A
+  private key file stays private when it's replaced.
