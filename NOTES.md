@@ -1,9 +1,7 @@
 # Notes
 
 ## Open questions
-- The sticker's usual place sometimes hides a label or a clue, against rules 1, 2, 3 and 7, and rule 9
-  forbids another pile. So on those puzzles the sticker moves, as the last section says. Is that what
-  the magazine wants, or would it rather be told to try another seed?
+None.
 
 ## Rules that must always hold
 1. At every level, or none, what I can see allows exactly one order, including the cat's turn, and
@@ -27,9 +25,11 @@ Sizes are on a page printed at full A4.
 - An overlap counts if it's at least 80 mm², and shows a corner of the upper sheet, or edges that
   cross at 30° to 80°. No label, print or higher third sheet is within 6 mm of that spot, and
   the middle of the spill is at least 20 mm from it.
+- A corner counts only if it's 6 mm inside the lower sheet. Crossing edges must both run 6 mm past the
+  spot.
 - A print counts as on a sheet if a third of it shows there.
 - A print counts as under a sheet if that sheet alone hides between a third and two thirds of it, and
-  its edge cuts through 4 mm of ink.
+  its edge cuts through 4 mm of ink. A heel with no toes counts, and is never plain.
 - A print that runs off the desk, a gap in the trail and a shadow never count.
 - The first print of the walk never counts, on a sheet or under one. Like any other, it's drawn, keeps
   overlaps and labels at a distance, and may be one of the five that show whole.
@@ -41,7 +41,8 @@ Sizes are on a page printed at full A4.
 - At least a third of the sheets, rounded down, fall on each side of the walk.
 - The sheets just before and just after the walk don't overlap, so the trail is always needed.
 - At least five prints show whole.
-- The letters are shuffled, and never run A, B, C or spell one of a few rude words.
+- The letters are shuffled, and never run A, B, C or spell one of a few rude words. That list
+  doesn't grow, since answers would change.
 - The puzzle's file lists the sheets alphabetically, and draws nothing that's buried. It may cut its
   pieces along buried edges, and it still draws what a sticker covers.
 - For a print on a sheet, the key rings the one that shows the most ink there, of those that count.
@@ -50,6 +51,7 @@ Sizes are on a page printed at full A4.
   hides no label. A print that's the clue for two steps has both numbers on one ring.
 - Existing files are replaced. If the key would go to the same file or stream as the puzzle, the
   puzzle is kept there and the command fails.
+- Runs that save to the same names at once may mix their pages.
 
 Ratings and levels, which README.md defines:
 - "All its ink" is the whole print's, so a print that's partly buried isn't a plain print on a sheet.
@@ -70,6 +72,6 @@ The sticker:
   same rating for each step, so it never hides a clue that the key rings.
 - It takes its usual place if that's fair. Otherwise it tries the same spot in the bottom left, top
   right and top left corners. Then it takes the fair place nearest to its usual one, on a 2 mm grid
-  and at least 2 mm inside the desk.
+  and at least 2 mm inside the desk. So it moves when it must, even onto the pile.
 - If no place is fair, the command fails and writes nothing. `--rate` without `--out` makes no puzzle
   page, so it needs no place.
