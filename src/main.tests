@@ -130,6 +130,84 @@ test "rates the owner's cases" with scenarios {
   with_tool(() => { expect run_command(arguments) == CommandResult { stdout } })
 }
 
+test "a corner is rated by the ink that shows near it" with scenarios {
+  set_time_limit(120s)
+  (arguments, stdout) = each(
+    (
+      "--seed 500030 -n 5 --rate",
+      """
+        Puzzle 500030, with 5 sheets
+        Answer: B, D, Smudge, A, C, E
+        2. D: plain
+        3. Smudge: plain
+        4. A: plain
+        5. C: plain
+        6. E: plain
+        Rating: easy
+
+        """,
+    ),
+    (
+      "--seed 10 --rate",
+      """
+        Puzzle 10, with 7 sheets
+        Answer: C, A, D, Smudge, E, G, F, B
+        2. A: middling
+        3. D: plain
+        4. Smudge: middling
+        5. E: middling
+        6. G: plain
+        7. F: plain
+        8. B: plain
+        Rating: medium
+
+        """,
+    ),
+    (
+      "--seed 104 -n 6 --level medium --rate",
+      """
+        Puzzle 104, with 6 sheets, medium
+        Answer: D, C, Smudge, B, A, F, E
+        2. C: plain
+        3. Smudge: plain
+        4. B: plain
+        5. A: middling
+        6. F: plain
+        7. E: plain
+        Rating: medium
+
+        """,
+    ),
+  )
+  with_tool(() => { expect run_command(arguments) == CommandResult { stdout } })
+}
+
+test "a medium seed that's really easy is still made, with a warning" with scenarios {
+  set_time_limit(120s)
+  report = """
+    Puzzle 500046, with 8 sheets, medium
+    Answer: F, E, G, D, C, B, Smudge, A, H
+    2. E: plain
+    3. G: plain
+    4. D: plain
+    5. C: plain
+    6. B: plain
+    7. Smudge: plain
+    8. A: plain
+    9. H: plain
+    Rating: easy
+
+    """
+  (seed, options, stdout) = each((500046, "-n 8 --rate", report), (1, "-n 5", ""))
+  with_tool(() => {
+    stderr = "papers: puzzle {seed} is really easy, so try another seed for a medium one\n"
+    expect run_command("--seed {seed} {options} --level medium --out puzzle.svg --key key.svg")
+      == CommandResult { stdout, stderr }
+    expect read_file("puzzle.svg")?.count(">Level: medium<") == 1
+    expect read_file("key.svg")?.count(" sheets, medium<") == 1
+  })
+}
+
 test "prints no report if a page can't be saved" with scenarios {
   option = each("--out", "--key")
   with_tool(() => {
