@@ -125,11 +125,14 @@ test is_bold {
   45.0, 6.1  => true
 }
 
-test "a label, a print or a higher sheet has to stay 6 mm from an overlap" {
+test "a label, ink or a higher sheet has to stay 6 mm from an overlap" {
   (gap, is_clear) = each((5.9, false), (6.1, true))
   label = Label { letter: 'A', at: point(60.0 - gap - 4.5, 60.0) }
   expect seen(without_cat([base, offset]), [label]).contains("A<B") == is_clear
-  expect seen(with_print([base, offset], 2, 60.0 - gap - 6.2, 60.0)).contains("A<B") == is_clear
+
+  // The heel ends 4.6 mm behind the print's middle.
+  print = Print { center: point(60.0 - gap - 4.6, 60.0), angle: F64(180).to_radians() }
+  expect seen(Pile { ..without_cat([base, offset]), prints: [print] }).contains("A<B") == is_clear
 
   third = square('C', 60.0 - gap - 5.0, 60.0, 10.0)
   expect seen(without_cat([base, offset, third])).contains("A<B") == is_clear
@@ -276,6 +279,34 @@ test "every clue is true, and a replay finds it in plain sight" (seed: u32) {
       :print_on | :print_under => expect_plain_print(pile, clue)
     }
   }
+}
+
+test "a print spoils an overlap just when a replay finds its ink within 6 mm" (seed: u32) {
+  set_time_limit(120s)
+  var rng = random.new(seed)
+  sheets = [square('A', 50.0, 50.0), square('B', 82.0, 50.0, degrees: 35.0 + 20.0 * rng.float())]
+  overlap = rng.choice(gather(View(without_cat(sheets)), [])) else panic("they don't overlap")
+
+  // The print may be on top, or partly or wholly under either sheet.
+  center = overlap.at + heading(7.0 * rng.float()) * (13.0 * rng.float().sqrt())
+  prints = [Print { center, angle: 7.0 * rng.float() }]
+  pile = Pile { ..without_cat(sheets), cat_turn: rng.below(3), prints }
+  showing = (ink_spots(prints[0]) + rim_spots(prints[0])).filter(
+    spot => not sheets[pile.cat_turn..].any(sheet => covers(sheet, spot))
+  )
+  nearest = showing.map(spot => distance(spot, overlap.at)).min() else F64.infinity()
+  clean = min(clean_paper(pile, [], 'A', overlap.at), clean_paper(pile, [], 'B', overlap.at))
+
+  // Counting spots is too rough to judge a case that's this close to a limit.
+  counts = gather(View(pile), []).has(overlap)
+  if nearest < 6.0 { expect not counts }
+  if nearest > 6.3 and clean > 92.0 { expect counts }
+}
+
+// Returns spots all around each pad, since the merest sliver of one may show.
+fn rim_spots(print: Print) -> List<Point> {
+  sides = print.pads().flat_map(pad => pad.edges())
+  sides.flat_map(side => List.filled_by(50, i => side.from.mix(side.to, F64(i) / 50.0)))
 }
 
 test "coming first costs a print its own clues, and changes no other clue" (seed: u32) {

@@ -110,7 +110,7 @@ class Rater(Reader):
             and abs(at - self.page.spill) >= 20
             and not self.page.is_covered(at, 6.2)
             and all(abs(at - label) >= 10.5 for label in self.page.labels.values())
-            and all(abs(at - center) >= 12.2 for center in self.walk() if self.ink(center))
+            and gap(self.page.ink, [at]) >= 6
             and all(gap(self.paper(third), [at]) >= 6 for third in thirds)
             and all(self.is_known(letter, at) for letter in (lower, upper))
             and not self.scraps_at(at, (lower, upper))

@@ -12,6 +12,7 @@ CASES = [
     *((3, sheets) for sheets in range(3, 13)),
     *((1013, 4), (1004, 5), (1035, 7), (1029, 7), (1025, 4)),  # The owner's cases.
     (211, 4),  # A sheet's corner is inside the heel of the print that it hides.
+    *((500030, 5), (10, 7)),  # A plain corner is near a print, but not near its ink.
 ]
 
 
