@@ -12,10 +12,10 @@ None.
 4. The picture is honest: each spot shows what is uppermost there, and ink shows only on what was
    uppermost when the cat walked.
 5. The cat walks partway through, with at least one sheet before it and one after.
-6. A seed, a number of sheets and a level, or no level, keep their puzzle and answer for good. A fix
-   may change how the key is drawn, but never its order.
-7. I get the level that I asked for: an easy puzzle can be solved from plain clues alone, and a hard
-   one has at least two tricky steps.
+6. A seed, a number of sheets and a level, or no level, keep their pile, labels and answer for good.
+   A fix may change how the pages are drawn, but never the puzzle's desk.
+7. A step's rating goes by what I can see. I get the level that I asked for, or I'm told. An easy
+   puzzle can be solved from plain clues alone, and a hard one has at least two tricky steps.
 8. A puzzle page made with `--answer-page` has one sticker, which gives my page number and can be read
    whole.
 9. Asking for a sticker never gives me a different pile, answer or key.
@@ -23,8 +23,8 @@ None.
 ## Other rules
 Sizes are on a page printed at full A4.
 - An overlap counts if it's at least 80 mm², and shows a corner of the upper sheet, or edges that
-  cross at 30° to 80°. No label, print or higher third sheet is within 6 mm of that spot, and
-  the middle of the spill is at least 20 mm from it.
+  cross at 30° to 80°. No label, ink that shows or higher third sheet is within 6 mm of that spot,
+  and the middle of the spill is at least 20 mm from it.
 - A corner counts only if it's 6 mm inside the lower sheet. Crossing edges must both run 6 mm past the
   spot.
 - A print counts as on a sheet if a third of it shows there.
@@ -60,6 +60,9 @@ Ratings and levels, which README.md defines:
   that isn't plain, though `--rate` calls the step plain.
 - A hard key names each of the step's two sheets that shows as a scrap at the middle of the ring. It
   never names a third sheet.
+- So that seeds keep their piles, the search leaves out any overlap within 12.2 mm of the middle of a
+  print that shows. Ratings, the key and the sticker count those that are clear of its ink.
+- The warning that a medium seed is really easy comes first, even if the pages then can't be saved.
 - Each level gives a seed a pile of its own, unrelated to its pile at another level or with none.
 - `--rate` writes nothing if a page would go to standard output's file or stream. If both pages
   would go to one other place, the puzzle is kept there, and the command fails with no report.

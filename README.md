@@ -48,8 +48,13 @@ tricky, and otherwise **medium**. All of this is judged in the finished picture.
 
 ## Levels
 
-`--level` makes a puzzle with that rating, or fails. It never offers another level. To make a puzzle
-again, give the seed, the number of sheets and any level from its foot.
+`--level` makes a puzzle with that rating, or fails. To make a puzzle again, give the seed, the number
+of sheets and any level from its foot.
+
+There's one exception. A few medium seeds, such as `--seed 500046 -n 8`, are really easy. One may be in
+print, so it's still made, with "medium" on its pages, and the command exits with 0. Its report ends
+"Rating: easy", and a line on standard error says so and suggests another seed. A seed that the
+program picks is never one of these.
 
 | Level | Sheets allowed | Default |
 |-|-|-|
@@ -97,8 +102,9 @@ Distances, angles, areas and overlaps are as the program measures them, and the 
 - The first print is never a clue, nor is an overlap less than 20 mm from the middle of the spill.
 
 **Proved of levels**
-- A puzzle has the level that was asked for, as the program rates it. A clue that it misses can make it
-  rate a step too hard, so a few medium puzzles are really easy. REVIEWS.md has examples.
+- The pages and the report go by the clues that a reader has, and never by the search's shorter list.
+- A puzzle has the level that was asked for, as the program rates it, or else it's an easy one that was
+  asked for as medium. Then its seed was given, and the warning comes before anything is written.
 - An easy puzzle's plain clues alone allow just its answer. Which clues are plain is only tested.
 - A hard puzzle has at least two steps between sheets whose main pieces are at least 3 mm apart.
 - With a level, if a step has plain clues, the key chooses among those alone.

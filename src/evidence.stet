@@ -35,6 +35,11 @@ pub type Sign =
   | print_on     // A print is on the sheet.
   | print_under  // The sheet hides part of a print.
 
+// What has to be clear of an overlap, for a print not to spoil it.
+pub type Berth =
+  | ink     // The ink that shows. This is the reader's rule.
+  | circle  // A circle around the whole print. The search keeps to this, so seeds keep their piles.
+
 pub data Clue {
   earlier: Event,
   later: Event,
@@ -61,7 +66,7 @@ pub spec fn avoids_sticker(view: View, spot: Point) -> Bool {
   if view.sticker is some(sticker) { distance(sticker.center, spot) - 18.0 >= 6.2 } else { true }
 }
 
-pub fn gather(view: View, labels: [Label]) -> List<Clue> {
+pub fn gather(view: View, labels: [Label], berth: Berth = :ink) -> List<Clue> {
   claim every clue in result { avoids_sticker(view, clue.at) }
   claim every clue in result { are_sheets_known(view, labels, clue) }
   claim every clue in result {
@@ -78,7 +83,7 @@ pub fn gather(view: View, labels: [Label]) -> List<Clue> {
 
     for lower in 0..upper {
       found = overlap_signs(view.sheets[lower].sheet, shown.sheet)
-      clues += found.filter(clue => is_in_plain_sight(view, labels, lower, upper, clue.at))
+      clues += found.filter(clue => is_in_plain_sight(view, labels, berth, lower, upper, clue.at))
     }
 
     inked = view.prints.filter_map(print => ink_clue(shown, print))
@@ -130,7 +135,14 @@ fn bold_crossing(a: Segment, b: Segment) -> Point? {
 }
 
 // Whether two layers can be made out around a spot, with no label, ink or third sheet in the way.
-fn is_in_plain_sight(view: View, labels: [Label], lower: Size, upper: Size, spot: Point) -> Bool {
+fn is_in_plain_sight(
+  view: View,
+  labels: [Label],
+  berth: Berth,
+  lower: Size,
+  upper: Size,
+  spot: Point,
+) -> Bool {
   claim if result {
     distance(view.spill, spot) >= 20.0 and avoids_sticker(view, spot)
   }
@@ -145,11 +157,16 @@ fn is_in_plain_sight(view: View, labels: [Label], lower: Size, upper: Size, spot
   }
 
   labels.all(label => distance(label.at, spot) >= clear_radius + label_radius)
-    and view.prints.all(shown => distance(shown.print.center, spot) >= clear_radius + print_radius)
+    and view.prints.all(ink => is_clear_of(ink, berth, spot))
     and distance(view.spill, spot) >= clear_radius + spill_radius
     and is_uncovered(view, spot)
     and is_recognizable(view, labels, view.sheets[lower], spot)
     and is_recognizable(view, labels, view.sheets[upper], spot)
+}
+
+fn is_clear_of(ink: PrintView, berth: Berth, spot: Point) -> Bool {
+  distance(ink.print.center, spot) >= clear_radius + print_radius
+    or (berth is :ink and ink.pieces.all(piece => piece.distance_to(spot) >= clear_radius))
 }
 
 fn is_recognizable(view: View, labels: [Label], paper: SheetView, spot: Point) -> Bool {

@@ -8,7 +8,7 @@ import ./order { is_shown }
 import ./picture { draw_desk, draw_label, polygons_path }
 import ./pile { Event, desk, desk_height, desk_width }
 import ./puzzle { Puzzle, cat_walks_partway }
-import ./rating { Level, difficulties, has_level, plain_clues, scraps_at }
+import ./rating { Level, can_be_marked, difficulties, plain_clues, scraps_at }
 
 const highlight = "#c8102e"
 const ring_radius = clear_radius + 1.0
@@ -23,7 +23,7 @@ const caption_height = 9.0
 const gutter = 4.0
 
 pub fn page(puzzle: Puzzle, seed: u64, level: Level? = none) -> Text {
-  proved require cat_walks_partway(puzzle.answer), has_level(puzzle, level)
+  proved require cat_walks_partway(puzzle.answer), can_be_marked(puzzle, level)
 
   steps = reasons(puzzle, level)
   ringed: Html = "{draw_desk(puzzle.pile, puzzle.labels)}{draw_rings(puzzle, steps)}"

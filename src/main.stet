@@ -6,7 +6,7 @@ import ./maker
 import ./placement
 import ./puzzle { Puzzle, cat_walks_partway }
 import ./question
-import ./rating { Level, has_level }
+import ./rating { Level, can_be_marked, has_level, level_of }
 import ./report
 import ./sticker { PageNumber }
 
@@ -62,7 +62,7 @@ fn pages_share_a_file(options: Options) -> Bool {
 
 // Only this page knows of the sticker, so it can't change the key or the report.
 fn puzzle_page(puzzle: Puzzle, seed: u64, options: Options) -> Text {
-  proved require cat_walks_partway(puzzle.answer), has_level(puzzle, options.level)
+  proved require cat_walks_partway(puzzle.answer), can_be_marked(puzzle, options.level)
 
   number = options.answer_page else return question.page(puzzle, seed, options.level)
   covered = placement.add_sticker(puzzle, options.level, number) else fail Clash.no_room_for_sticker
@@ -70,7 +70,7 @@ fn puzzle_page(puzzle: Puzzle, seed: u64, options: Options) -> Text {
 }
 
 fn write_pages(puzzle: Puzzle, seed: u64, options: Options) {
-  proved require cat_walks_partway(puzzle.answer), has_level(puzzle, options.level)
+  proved require cat_walks_partway(puzzle.answer), can_be_marked(puzzle, options.level)
 
   // Saving the puzzle may create the file that two names share, or replace the one that standard
   // output has open. So this has to be asked both before and after.
@@ -87,7 +87,7 @@ fn write_pages(puzzle: Puzzle, seed: u64, options: Options) {
 }
 
 fn write_all(puzzle: Puzzle, seed: u64, options: Options) {
-  proved require cat_walks_partway(puzzle.answer), has_level(puzzle, options.level)
+  proved require cat_walks_partway(puzzle.answer), can_be_marked(puzzle, options.level)
 
   if options.rate
       and (is_standard_output(options.out?.path()) or is_standard_output(options.key?.path())) {
@@ -100,14 +100,39 @@ fn write_all(puzzle: Puzzle, seed: u64, options: Options) {
   }
 }
 
+// Returns the seed and its puzzle. A seed that's picked here never gives the wrong level.
+fn choose(options: Options, count: SheetCount) -> (u64, Puzzle?) {
+  claim if result.1 is some(puzzle) { options.seed is not none or has_level(puzzle, options.level) }
+
+  if options.seed is some(seed) { return (seed, maker.make(seed, count, options.level)) }
+  loop {
+    // A random seed is kept short, since it's read back from the foot of the page.
+    seed = u64(Random.below(1_000_000))
+    puzzle = maker.make(seed, count, options.level) else return (seed, none)
+    if has_level(puzzle, options.level) { return (seed, puzzle) }
+  }
+}
+
+fn warn_of_level(puzzle: Puzzle, seed: u64, asked: Level) {
+  really = level_of(puzzle)
+  Log.line("papers: puzzle {seed} is really {really}, so try another seed for a {asked} one")
+}
+
 fn main() -> u8 {
+  // Nothing is written at the wrong level without a warning.
+  claim before write_all(puzzle, _, asked) {
+    has_level(puzzle, asked.level) or warn_of_level called
+  }
+
   options = cli.read<Options>("papers") catch e { return cli.report(e) }
   count = sheet_count(options) catch e { return cli.report(e) }
 
-  // A random seed is kept short, since it's read back from the foot of the page.
-  seed = options.seed else u64(Random.below(1_000_000))
-  puzzle = maker.make(seed, count, options.level)
-    else return io.report(1, "papers: found no fair pile for seed {seed}, so try another")
+  (seed, made) = choose(options, count)
+  puzzle =
+    made else return io.report(1, "papers: found no fair pile for seed {seed}, so try another")
+  if options.level is some(asked) and asked != level_of(puzzle) {
+    warn_of_level(puzzle, seed, asked)
+  }
 
   write_all(puzzle, seed, options) catch e { return io.report(1, "papers: {e}") }
 

@@ -208,6 +208,17 @@ test "a medium seed that's really easy is still made, with a warning" with scena
   })
 }
 
+test "a seed that the program picks is never really easy" with scenarios {
+  set_time_limit(120s)
+  with_tool(() => {
+    Random.below.answer_next(1)
+    Random.below.answer_next(2)
+    picked = run_command("-n 5 --level medium --rate")
+    expect picked == run_command("-n 5 --level medium --rate --seed 2")
+    expect picked.stderr == "" and picked.stdout.ends_with("\nRating: medium\n")
+  })
+}
+
 test "prints no report if a page can't be saved" with scenarios {
   option = each("--out", "--key")
   with_tool(() => {

@@ -5,7 +5,7 @@ import ./geometry { Point, heading, point, total_area }
 import ./goal { Goal, SheetCount }
 import ./pile { Event, Pattern, Pile, Sheet, desk, desk_height, desk_width, print_radius }
 import ./puzzle { Puzzle, cat_walks_partway }
-import ./rating { Level, has_level }
+import ./rating { Level, can_be_marked, has_level }
 import ./trail { choose_spill, min_whole_prints, spill_radius, walk }
 import ./view { uncovered }
 
@@ -53,7 +53,7 @@ spec fn needs_trail(pile: Pile) -> Bool {
 // Returns none if every pile reaches a dead end.
 pub fn make(seed: u64, count: SheetCount, level: Level? = none) -> Puzzle? {
   claim if result is some(puzzle) { has_own_looks(puzzle.pile.sheets, count) }
-  claim if result is some(puzzle) { has_level(puzzle, level) }
+  claim if result is some(puzzle) { can_be_marked(puzzle, level) }
   claim if result is some(puzzle) { cat_walks_partway(puzzle.answer) }
   claim if result is some(puzzle) { all_lie_well(puzzle.pile) and needs_trail(puzzle.pile) }
 
@@ -71,10 +71,17 @@ pub fn make(seed: u64, count: SheetCount, level: Level? = none) -> Puzzle? {
   margin = max(1, count / 3)
   cat_turn = rng.between(margin, count - margin)
   for _ in 0..max_piles {
-    if build(edit rng, goal, cat_turn) is some(puzzle) { return puzzle }
+    if build(edit rng, goal, cat_turn) is some(draft) { return finish(draft, level) }
   }
 
   none
+}
+
+// Looks at the pile again as a reader does, which can only add clues.
+fn finish(draft: Puzzle, level: Level?) -> Puzzle {
+  puzzle = Puzzle.of(draft.pile, :ink) else panic("more clues can't put the order in doubt")
+  if not can_be_marked(puzzle, level) { panic("more clues can only make a middling step plain") }
+  puzzle
 }
 
 fn build(edit rng: Rng, goal: Goal, cat_turn: Size) -> Puzzle? {
@@ -86,7 +93,7 @@ fn build(edit rng: Rng, goal: Goal, cat_turn: Size) -> Puzzle? {
   }
 
   var puzzle =
-    try Puzzle.of(Pile { sheets: [], cat_turn, spill: choose_spill(edit rng), prints: [] })
+    try Puzzle.of(Pile { sheets: [], cat_turn, spill: choose_spill(edit rng), prints: [] }, :circle)
   letters = shuffled_letters(edit rng, goal.count)
   patterns = rng.sample(Pattern.all, goal.count)
   for turn in 0..goal.count {
@@ -137,7 +144,7 @@ fn let_cat_walk(edit rng: Rng, goal: Goal, pile: Pile) -> Puzzle? {
   for _ in 0..tries_for_each_event {
     target = top.center + heading(2.0 * pi * rng.float()) * (top.width / 2.0)
     prints = walk(edit rng, pile.spill, target) else continue
-    puzzle = Puzzle.of(Pile { ..copy pile, prints }) else continue
+    puzzle = Puzzle.of(Pile { ..copy pile, prints }, :circle) else continue
     if goal.accepts(puzzle) { return puzzle }
   }
 
@@ -169,7 +176,8 @@ fn drop_sheet(edit rng: Rng, goal: Goal, before: Puzzle, blank: Sheet) -> Puzzle
     center = point(desk_width * rng.float(), desk_height * rng.float())
     sheet = Sheet { ..blank, center, angle: pi * (rng.float() - 0.5) }
     if not lands_well(pile, sheet) or goal.skips(before, sheet) { continue }
-    puzzle = Puzzle.of(Pile { ..copy pile, sheets: copy pile.sheets + [sheet] }) else continue
+    puzzle =
+      Puzzle.of(Pile { ..copy pile, sheets: copy pile.sheets + [sheet] }, :circle) else continue
     if not goal.accepts(puzzle) { continue }
 
     bare = total_area(uncovered([sheet.outline()], outlines))

@@ -50,7 +50,9 @@ test "every size of every level gives a fair pile with that rating" {
   level = each(Level.all)
   count = each(level.min_sheets..=level.max_sheets)
   puzzle = make(1, count, level) else panic("no puzzle")
-  expect level_of(puzzle) == level and puzzle.pile.sheets.size == count
+  is_really_easy = level is :medium and count == 5
+  expect level_of(puzzle) == if is_really_easy { Level.easy } else { level }
+  expect puzzle.pile.sheets.size == count
   expect_fair_pile(puzzle.pile)
 }
 
@@ -65,7 +67,12 @@ test "any seed gives a fair pile" (seed: u64, count: SmallCount) {
 test "any seed gives an easy pile, and a medium one" (seed: u64, count: SmallCount, is_easy: Bool) {
   set_time_limit(120s)
   puzzle = make(seed, count, if is_easy { :easy } else { :medium }) else panic("no puzzle")
-  expect difficulties(puzzle).all(step => step is :plain) == is_easy
+
+  // The search goes by fewer clues than the reader has, so a medium pile may be really easy.
+  draft = Puzzle.of(puzzle.pile, :circle) else panic("it was refused")
+  expect difficulties(draft).all(step => step is :plain) == is_easy
+  expect draft.clues.all(clue => puzzle.clues.has(clue)) and draft.labels == puzzle.labels
+  expect not is_easy or difficulties(puzzle).all(step => step is :plain)
   expect_fair_pile(puzzle.pile)
 }
 

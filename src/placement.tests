@@ -66,7 +66,7 @@ test "the sticker moves if the order would still show, but the key or a rating w
     (321, 4, none),  // It would hide a clue that the key rings.
     (87, 5, Level.easy),
     (486, 3, none),  // A step would get harder.
-    (57, 5, Level.easy),
+    (162, 5, Level.easy),
   )
   puzzle = make(seed, count, level) else panic("no puzzle")
   usual = places(puzzle.pile.spill)[0]

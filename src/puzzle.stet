@@ -1,5 +1,5 @@
 // A pile that is fair to ask about. Only this module can make one, and the pages draw nothing else.
-import ./evidence { Clue, avoids_sticker, gather }
+import ./evidence { Berth, Clue, avoids_sticker, gather }
 import ./geometry { distance }
 import ./labels { Label, has_room, place_labels, still_fit }
 import ./order { fits, is_arrangement, is_chain, is_only_order, no_other_order_fits }
@@ -11,10 +11,11 @@ pub type Puzzle {
   pub readonly pile: Pile,
   pub readonly view: View,
   pub readonly labels: List<Label>,
+  pub readonly berth: Berth,
   pub readonly clues: List<Clue>,
   pub readonly answer: List<Event>,
 }
-  claim is_read_from(@pile, @view, @labels, @clues)
+  claim is_read_from(@pile, @view, @labels, @berth, @clues)
   claim is_chain(@answer, @clues)
   claim is_history(@answer, @pile)
   claim @labels.size == @view.sheets.size
@@ -34,9 +35,15 @@ spec fn avoids_spill(pile: Pile, clue: Clue) -> Bool {
 }
 
 // The view and the clues belong to this very pile and these labels, and not to an earlier draft.
-spec fn is_read_from(pile: Pile, view: View, labels: [Label], clues: List<Clue>) -> Bool {
+spec fn is_read_from(
+  pile: Pile,
+  view: View,
+  labels: [Label],
+  berth: Berth,
+  clues: List<Clue>,
+) -> Bool {
   opaque
-  identical(view, View(pile, view.sticker)) and identical(clues, gather(view, labels))
+  identical(view, View(pile, view.sticker)) and identical(clues, gather(view, labels, berth))
 }
 
 // The search also holds puzzles that are half built, and the cat may not have walked in those.
@@ -47,17 +54,17 @@ pub spec fn cat_walks_partway(answer: [Event]) -> Bool {
 }
 
 // Returns none if a sheet has no room for its label, or what shows leaves the order in doubt.
-pub fn Puzzle.of(pile: Pile) -> Puzzle? {
+pub fn Puzzle.of(pile: Pile, berth: Berth = :ink) -> Puzzle? {
   claim if result is some(puzzle) {
-    identical(puzzle.pile, pile) and puzzle.answer == pile.events()
+    identical(puzzle.pile, pile) and puzzle.answer == pile.events() and puzzle.berth == berth
   }
 
   view = View(pile)
   labels = try place_labels(view)
-  clues = gather(view, labels)
+  clues = gather(view, labels, berth)
   answer = pile.events()
   if not is_only_order(answer, clues) { return none }
-  Puzzle { pile, view, labels, clues, answer }
+  Puzzle { pile, view, labels, berth, clues, answer }
 }
 
 // `covered` has the sticker, and the same pile, labels and answer as `bare`.
@@ -66,6 +73,7 @@ pub spec fn is_under(covered: Puzzle, bare: Puzzle, sticker: Sticker) -> Bool {
     and identical(covered.pile, bare.pile)
     and identical(covered.labels, bare.labels)
     and covered.answer == bare.answer
+    and covered.berth == bare.berth
 }
 
 // Returns the puzzle that's left showing around a sticker, with its labels where they were. Returns
@@ -75,7 +83,7 @@ pub fn Puzzle.under(self, sticker: Sticker) -> Puzzle? {
 
   view = View(@pile, sticker)
   if not still_fit(view, @labels) { return none }
-  clues = gather(view, @labels)
+  clues = gather(view, @labels, @berth)
   if not is_only_order(@answer, clues) { return none }
   Puzzle { ..self, view, clues }
 }

@@ -5,12 +5,12 @@ import ./layout { centered, document, draw_cat, foot, line, margin, page_width, 
 import ./picture { draw_desk, draw_view, ink, number }
 import ./pile { Pile, Print, Sheet, desk_width }
 import ./puzzle { Puzzle, cat_walks_partway }
-import ./rating { Level, has_level }
+import ./rating { Level, can_be_marked }
 import ./sticker { Sticker, sticker_radius }
 import ./view { View }
 
 pub fn page(puzzle: Puzzle, seed: u64, level: Level? = none) -> Text {
-  proved require cat_walks_partway(puzzle.answer), has_level(puzzle, level)
+  proved require cat_walks_partway(puzzle.answer), can_be_marked(puzzle, level)
 
   count = puzzle.pile.sheets.size
   desk_corner = point(margin, 41.0)

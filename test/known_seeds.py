@@ -40,7 +40,7 @@ KNOWN_AT_LEVELS = [
     (1, 8, "easy", "D, E, C, Smudge, A, G, F, H, B", "b1b793d8752d", "12f3fdf0dfd8", "d76dc2198b1c"),
     (1, 3, "medium", "C, Smudge, A, B", "59e3ff2ab44b", "697bd76df6c9", "5f042d50a8cc"),
     (1, 4, "medium", "B, D, C, Smudge, A", "174c5f5bd50f", "54c8a3815213", "6ea4c7cb4eae"),
-    (1, 5, "medium", "C, A, Smudge, E, D, B", "8882118ecd85", "a04c4bc24f2d", "0dd59cfd6e3f"),
+    (1, 5, "medium", "C, A, Smudge, E, D, B", "8882118ecd85", "a04c4bc24f2d", "521ce63b21c3"),
     (1, 6, "medium", "B, F, Smudge, C, A, D, E", "3e168548df6e", "c29e53906414", "086082131f1e"),
     (1, 7, "medium", "D, E, G, B, Smudge, C, A, F", "b54b01f905c5", "44b346c3d9ad", "0df4b649d924"),
     (1, 8, "medium", "B, G, E, Smudge, C, F, D, H, A", "75153ecd5b40", "81107c18be98", "47948c08789d"),

@@ -17,6 +17,8 @@ CASES = [
     *((3, 7, "hard"), (5, 7, "hard")),  # Two scraps at a ring, with either one first in the alphabet.
 ]
 
+REALLY_EASY = [(500046, 8, "medium"), (1, 5, "medium")]
+
 WARNING = "A sheet may peep out in more than one place. Match the patterns!"
 
 
@@ -47,12 +49,12 @@ def check_step(rater, pair, ring, second_line, level):
     assert second_line == expected, (pair, second_line, expected)
 
 
-def check(seed, sheets, level):
+def check(seed, sheets, level, rating):
     puzzle, key = make(seed, sheets, level)
     events = history(key)
     rater, order = Rater(events), [event.name for event in events]
     pairs = list(itertools.pairwise(order))
-    assert level_of([rater.difficulty(*pair) for pair in pairs]) == level
+    assert level_of([rater.difficulty(*pair) for pair in pairs]) == rating
     assert solutions(rater.page) == [order]
 
     assert words(puzzle[-1]) == words(key[-1]) == f"Puzzle {seed}, with {sheets} sheets, {level}"
@@ -70,4 +72,6 @@ def check(seed, sheets, level):
 if __name__ == "__main__":
     random.seed(0)
     for case in CASES:
-        check(*case)
+        check(*case, rating=case[2])
+    for case in REALLY_EASY:
+        check(*case, rating="easy")

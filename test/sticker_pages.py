@@ -18,11 +18,12 @@ from truthful_key import RING, WHOLE_PRINT, Reader, circles, shared_area
 USUAL = [
     *((4, 7, None), (10, 7, None), (7, 7, None), (3, 5, "easy"), (2, 7, "hard")),  # The owner's.
     (3, 12, None),
+    (57, 5, "easy"),  # It hides a plain corner, and the step has another beside a print.
 ]
 MOVED = [
     *((1, 7, None), (4, 7, "hard")),  # In its usual place, it would crowd a label,
     *((23, 7, None), (19, 7, "hard")),  # leave the order in doubt,
-    *((486, 3, None), (57, 5, "easy"), (60, 7, "hard")),  # make a step harder,
+    *((486, 3, None), (162, 5, "easy"), (60, 7, "hard")),  # make a step harder,
     *((321, 4, None), (87, 5, "easy")),  # hide a clue that the key rings,
     (6, 7, None),  # or leave too few whole prints.
     *((62, 12, None), (14, 8, "easy")),  # No corner is fair.
