@@ -48,6 +48,22 @@ test "saves the key beside the puzzle, and never over it" with scenarios {
   })
 }
 
+test "a key that can't be saved leaves the old puzzle, and prints no new one" with scenarios {
+  with_tool(() => {
+    expect run_command("--seed 1 -n 3 -o p.svg --key k.svg") == CommandResult {}
+    before = (read_file("p.svg"), read_file("k.svg"))
+    stderr = "papers: \"k.svg/\": the path or the operation is invalid\n"
+    expect run_command("--seed 2 -n 3 -o p.svg --key k.svg/")
+      == CommandResult { exit_code: 1, stderr }
+    expect (read_file("p.svg"), read_file("k.svg")) == before
+
+    expect run_command("--seed 2 --key missing/key.svg") == CommandResult {
+      exit_code: 1,
+      stderr: "papers: \"missing/key.svg\": no such file or folder\n",
+    }
+  })
+}
+
 test "--rate prints a report instead of the puzzle" with scenarios {
   with_tool(() => {
     stdout = """
