@@ -1,4 +1,4 @@
-import server/scenarios { CommandResult, read_file, run_command }
+import server/scenarios { CommandResult, main_host, read_file, run_command, write_file }
 import ./samples { sandwich }
 
 fn with_tool(scene: fn()) { scenarios.run(main, autostart: false, scene) }
@@ -349,8 +349,9 @@ test "the help describes the sticker" with scenarios {
   })
 }
 
-// No known seed leaves the sticker without a place. This pile does, since it has just one print.
-fn main_with_no_room() -> u8 {
+// This pile needs no search. Unlike any known seed's, it leaves the sticker without a place, since
+// it has just one print.
+fn main_with_sandwich() -> u8 {
   options = cli.read<Options>("papers") catch e { return cli.report(e) }
   puzzle = Puzzle.of(sandwich()) else panic("it was refused")
   write_all(puzzle, 1, options) catch e { return io.report(1, "papers: {e}") }
@@ -359,7 +360,7 @@ fn main_with_no_room() -> u8 {
 }
 
 test "with no fair place nothing is written, unless no puzzle page was asked for" with scenarios {
-  scenarios.run(main_with_no_room, autostart: false, () => {
+  scenarios.run(main_with_sandwich, autostart: false, () => {
     stderr =
       "papers: nothing was written, since the sticker has no fair place, so try another seed\n"
     for arguments in ["--key k.svg", "--rate --out p.svg --key k.svg"] {
@@ -369,5 +370,53 @@ test "with no fair place nothing is written, unless no puzzle page was asked for
 
     expect run_command("--answer-page 1 --rate --key k.svg") == run_command("--rate")
     expect read_file("k.svg") is not none
+  })
+}
+
+// Runs with a disk that fails one call after `calls` have passed, and perhaps all the rest too.
+// Returns none if the run is over by then.
+fn run_until_fault(arguments: Str, calls: Size, stays_broken: Bool) -> CommandResult? {
+  faults = [calls] + List.filled(if stays_broken { 1000 } else { 0 }, 0)
+  main_host().edit_disk(disk => { disk.failing_calls = faults })
+  done = run_command(arguments)
+  unmet = main_host().edit_disk(disk => replace(edit disk.failing_calls, []))
+  if unmet.size < faults.size { done } else { none }
+}
+
+test "whichever disk call fails, both pages are new, or both are old, or the message says which"
+    with scenarios {
+  set_time_limit(120s)
+  (is_printed, stays_broken, had_files) = (each(false, true), each(false, true), each(false, true))
+  scenarios.run(main_with_sandwich, autostart: false, () => {
+    puzzle = run_command("--key new.svg").stdout
+    key = read_file("new.svg")
+    before: Text? = if had_files { "old" } else { none }
+    for calls in 0..1000 {
+      (puzzle_file, key_file) = ("p{calls}.svg", "k{calls}.svg")
+      if before is some(text) {
+        for file in [puzzle_file, key_file] { write_file(file, text) }
+      }
+
+      out = if is_printed { "" } else { "--out {puzzle_file}" }
+      done = run_until_fault("{out} --key {key_file}", calls, stays_broken) else {
+        expect calls > 5
+        return
+      }
+
+      if done.exit_code == 0 {
+        expect (if is_printed { some(done.stdout) } else { read_file(puzzle_file) }) == puzzle
+        expect read_file(key_file) == key
+        continue
+      }
+
+      // Only a disk that stays broken keeps a file from being put back.
+      expect done.exit_code == 1
+      stuck = done.stderr.cut_text("what was written of ").1 else ""
+      expect done.stdout == "" or stuck.contains("the puzzle")
+      expect read_file(puzzle_file) == before or (stays_broken and stuck.contains("the puzzle"))
+      expect read_file(key_file) == before or (stays_broken and stuck.contains("the key"))
+    }
+
+    panic("the run never ends")
   })
 }
