@@ -19,6 +19,7 @@ None.
 8. A puzzle page made with `--answer-page` has one sticker, which gives my page number and can be read
    whole.
 9. Asking for a sticker never gives me a different pile, answer or key.
+10. A failed run never leaves me a mismatched puzzle and key without saying so.
 
 ## Other rules
 Sizes are on a page printed at full A4.
@@ -51,6 +52,8 @@ Sizes are on a page printed at full A4.
   hides no label. A print that's the clue for two steps has both numbers on one ring.
 - Existing files are replaced. If the key would go to the same file or stream as the puzzle, the
   puzzle is kept there and the command fails.
+- A page goes to a pipe or a device before any file is replaced, and to standard output after. If a
+  file has to be put back, it gets its old contents and mode, but a new date.
 - Runs that save to the same names at once may mix their pages.
 
 Ratings and levels, which README.md defines:

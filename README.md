@@ -27,9 +27,13 @@ stages.
 | `--answer-page N` | Puts a sticker on the puzzle that says "Answer on page N", for N from 1 to 999. See The sticker below. |
 
 It exits with 2 for a wrong option, and with 1 if it can't write a page, or finds no fair pile or no
-fair place for the sticker. A closed pipe ends it with 141. The puzzle is written first, so a failure
-can leave a new puzzle beside an old key. With `--rate`, a failure prints no report, and if a page
-would go where the report does, it exits with 1 and writes nothing. NOTES.md says what counts as a clue.
+fair place for the sticker. If standard output is a closed pipe, it ends with 141. With `--rate`, a
+failure prints no report, and if a page would go where the report does, it exits with 1 and writes
+nothing. NOTES.md says what counts as a clue.
+
+If either page can't be saved, nothing is printed and both files are left as they were. If a written
+page can't be taken back, as with a pipe, the message says which. A run that's killed between its two
+pages, or runs that save to the same names at once, can still leave a mixed pair, whose feet differ.
 
 ## Ratings
 
@@ -134,6 +138,8 @@ before it's taken.
 - That each hint's words fit its picture.
 - That neither page takes the other's place or the report's, by any name or redirection
   (test/separate_pages.py).
+- That a failed save leaves both files as they were, or names the page that it couldn't take back. Each
+  call to a simulated disk is failed in turn, and test/failed_saves.py tries real files and pipes.
 - The pages of the built program, for a puzzle of each size and a few awkward ones:
 
 | Script in test/ | What it expects |

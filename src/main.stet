@@ -8,6 +8,7 @@ import ./puzzle { Puzzle, cat_walks_partway }
 import ./question
 import ./rating { Level, can_be_marked, has_level, level_of }
 import ./report
+import ./saving { Page }
 import ./sticker { PageNumber }
 
 // Makes a puzzle about overlapping sheets and a cat's inky trail, as an A4 page in SVG.
@@ -55,11 +56,6 @@ fn is_standard_output(file: Path?) -> Bool {
   file is some(path) and io.is_same_file("/dev/stdout", path)
 }
 
-fn pages_share_a_file(options: Options) -> Bool {
-  key_file = options.key else return false
-  io.is_same_file(options.out?.path() else "/dev/stdout", key_file.path())
-}
-
 // Only this page knows of the sticker, so it can't change the key or the report.
 fn puzzle_page(puzzle: Puzzle, seed: u64, options: Options) -> Text {
   proved require cat_walks_partway(puzzle.answer), can_be_marked(puzzle, options.level)
@@ -72,18 +68,20 @@ fn puzzle_page(puzzle: Puzzle, seed: u64, options: Options) -> Text {
 fn write_pages(puzzle: Puzzle, seed: u64, options: Options) {
   proved require cat_walks_partway(puzzle.answer), can_be_marked(puzzle, options.level)
 
-  // Saving the puzzle may create the file that two names share, or replace the one that standard
-  // output has open. So this has to be asked both before and after.
-  shared_a_file = pages_share_a_file(options)
+  var pages = List<Page>()
   if options.out is not none or not options.rate {
-    page = puzzle_page(puzzle, seed, options)
-    io.save_or_print(options.out?.path(), add => add(page))
+    pages.push(Page {
+      name: "puzzle",
+      path: options.out?.path(),
+      svg: puzzle_page(puzzle, seed, options),
+    })
   }
 
-  key_file = options.key else return
-  if shared_a_file or pages_share_a_file(options) { fail Clash.key_over_puzzle }
+  if options.key is some(file) {
+    pages.push(Page { name: "key", path: file.path(), svg: key.page(puzzle, seed, options.level) })
+  }
 
-  io.save_or_print(key_file.path(), add => add(key.page(puzzle, seed, options.level)))
+  saving.write(pages) catch saving.SamePlace(_) { fail Clash.key_over_puzzle }
 }
 
 fn write_all(puzzle: Puzzle, seed: u64, options: Options) {
@@ -134,7 +132,10 @@ fn main() -> u8 {
     warn_of_level(puzzle, seed, asked)
   }
 
-  write_all(puzzle, seed, options) catch e { return io.report(1, "papers: {e}") }
+  write_all(puzzle, seed, options) catch e {
+    is_cut_off = e is saving.Unsaved(unsaved) and unsaved.is_output_closed
+    return io.report(if is_cut_off { 141 } else { 1 }, "papers: {e}")
+  }
 
   0
 }

@@ -410,9 +410,8 @@ test "whichever disk call fails, both pages are new, or both are old, or the mes
       }
 
       // Only a disk that stays broken keeps a file from being put back.
-      expect done.exit_code == 1
+      expect done.exit_code == 1 and done.stdout == ""
       stuck = done.stderr.cut_text("what was written of ").1 else ""
-      expect done.stdout == "" or stuck.contains("the puzzle")
       expect read_file(puzzle_file) == before or (stays_broken and stuck.contains("the puzzle"))
       expect read_file(key_file) == before or (stays_broken and stuck.contains("the key"))
     }

@@ -1,7 +1,7 @@
 #!/usr/bin/env python3
 """Makes each page fail in each way, while the other goes by each route (rule 10 in NOTES.md).
 
-No file may be touched, and nothing may be printed. A page that went down a pipe has to be named.
+No file may change, and nothing may be printed. A page that went down a pipe has to be named.
 """
 import itertools
 import os
@@ -19,9 +19,16 @@ GOOD = ["old.svg", "new.svg", "link.svg", "dangling.svg", "/dev/stdout", "FD"]
 BAD = ["other.svg/", "missing/a.svg", "other.svg/a.svg", "folder", "loop.svg", "x" * 300, "/dev/full"]
 
 
-def state(folder):
-    """A file that was replaced and then put back would have a new inode or time."""
-    return {file.name: (file.lstat().st_ino, file.lstat().st_mtime_ns) for file in folder.iterdir()}
+def state(folder, may_be_put_back):
+    """A file that was replaced and then put back has its old bytes and mode, but a new inode."""
+    return {
+        file.name: (
+            os.path.isfile(file) and file.read_bytes(),
+            file.lstat().st_mode,
+            may_be_put_back or (file.lstat().st_ino, file.lstat().st_mtime_ns),
+        )
+        for file in folder.iterdir()
+    }
 
 
 def run(routes, *flags, stdout=subprocess.PIPE, max_size=None):
@@ -38,7 +45,10 @@ def run(routes, *flags, stdout=subprocess.PIPE, max_size=None):
             (folder / file).write_text("old")
         for link, target in [("link", "old"), ("dangling", "absent"), ("loop", "loop")]:
             (folder / f"{link}.svg").symlink_to(f"{target}.svg")
-        before = state(folder)
+
+        # Printing comes last, so if that fails, the other page has been saved already.
+        may_be_put_back = stdout != subprocess.PIPE
+        before = state(folder, may_be_put_back)
 
         with subprocess.Popen(["cat"], stdin=subprocess.PIPE, stdout=piped) as reader:
             fd = reader.stdin.fileno()
@@ -52,7 +62,7 @@ def run(routes, *flags, stdout=subprocess.PIPE, max_size=None):
                 pass_fds=[fd],
                 preexec_fn=max_size and limit_size,
             )
-        assert state(folder) == before, ("a file changed", routes, done.stderr)
+        assert state(folder, may_be_put_back) == before, ("a file changed", routes, done.stderr)
         piped.seek(0)
         return done, piped.read()
 
@@ -93,9 +103,9 @@ def check_lost_output():
                 done, _ = run(routes, stdout=stdout)
                 assert (done.returncode, stuck(done)) == (code, {lost}), (routes, done)
 
-    # With one page, there's nothing to mismatch.
+    # With one page, there's nothing to mismatch. A shell shows this signal as 141.
     done, _ = run({}, stdout=closed)
-    assert (done.returncode, done.stderr) == (141, ""), done
+    assert (done.returncode, done.stderr) == (-signal.SIGPIPE, ""), done
 
 
 if __name__ == "__main__":

@@ -39,10 +39,26 @@ def run(out, key, stdout, has_old_files, *flags):
         return done.returncode, bool(done.stderr), {at: page for at, page in places.items() if page}
 
 
+def check_streams(puzzle, answers):
+    """A stream can't be saved as a file is, even if it leads to one."""
+    for script in [
+        '"$@" -o p --key /dev/stderr 2> k',
+        'ln -s /dev/stderr link; "$@" -o link --key k 2> p',
+        '"$@" -o /dev/fd/3 --key /dev/fd/4 3> p 4> k',
+        '"$@" --key /dev/fd/3 3> k | cat > p',
+        'mkfifo a b; "$@" -o a --key b & cat a > p; cat b > k; wait $!',
+        '"$@" -o p --key k >&- 2>&-',
+    ]:
+        with tempfile.TemporaryDirectory(dir=".") as name:
+            subprocess.run(["sh", "-c", script, "sh", *COMMAND], cwd=name, check=True, timeout=60)
+            assert [Path(name, file).read_bytes() for file in "pk"] == [puzzle, answers], script
+
+
 if __name__ == "__main__":
     _, _, pages = run("a.svg", "b.svg", PIPE, False)
     puzzle, answers = pages["a.svg"], pages["b.svg"]
     assert b">Papers on the Desk<" in puzzle and b">How the mess was made<" in answers
+    check_streams(puzzle, answers)
 
     wrong = []
     for case in itertools.product([None, *NAMES], NAMES, [PIPE, "a.svg", "c.svg"], [False, True]):
