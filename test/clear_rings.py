@@ -5,14 +5,9 @@ import math
 
 from replay import ROUNDING, make, position
 from solve_pages import numbers, polar
+from truthful_key import BADGE, RING, circles, ring_groups
 
-RING = 7
 CLEAR = 6
-
-
-def ring_groups(key):
-    drawing = key.find("./*/*[@href='#desk']/..")
-    return [group for group in drawing if [line.get("fill") for line in group] == ["none"] * 2]
 
 
 def bearings(line):
@@ -32,19 +27,39 @@ def bearings(line):
     return drawn
 
 
+def check_line(line, center, others, badge):
+    def room(spot):
+        return min((abs(spot - other) for other in others), default=math.inf)
+
+    assert line.get("stroke-linecap") is None
+    drawn, half = bearings(line), float(line.get("stroke-width")) / 2
+    for degrees in drawn:
+        nearest = min(room(center + polar(RING + half * side / 2, degrees)) for side in range(-2, 3))
+        assert nearest > CLEAR - ROUNDING, f"a line is {nearest:.2f} mm from another ring's middle"
+
+    # A gap is no longer than the white line needs, and a number still touches its ring.
+    near_line = {round(degrees) % 360 for degrees in drawn}
+    for degrees in set(range(360)) - near_line:
+        assert room(center + polar(RING, degrees)) < CLEAR + 1 + ROUNDING, "a gap is needless"
+    assert min(abs(center + polar(RING, degrees) - badge) for degrees in drawn) < BADGE
+
+
 def check(key):
+    """Returns whether any two rings are close enough to need a gap."""
     groups = ring_groups(key)
-    for group in groups:
-        center = position(group)
-        others = [position(other) for other in groups if position(other) != center]
+    centers = [position(group) for group in groups]
+    badges = [position(badge) for badge in circles(key.find("./*/*[@href='#desk']/.."), BADGE)]
+    for group, center, badge in zip(groups, centers, badges, strict=True):
+        assert [line.get("stroke") for line in group] == ["#fff", "#c8102e"]
+        others = [other for other in centers if other != center]
         for line in group:
-            assert line.get("stroke-linecap") is None
-            half = float(line.get("stroke-width")) / 2
-            for degrees in bearings(line):
-                across = [center + polar(RING + half * side / 2, degrees) for side in range(-2, 3)]
-                nearest = min(abs(spot - other) for spot in across for other in others or [1e9])
-                assert nearest > CLEAR - ROUNDING, f"a line is {nearest:.2f} mm from another's middle"
+            check_line(line, center, others, badge)
+    return any(0 < abs(a - b) < RING + 1 + CLEAR for a in centers for b in centers)
 
 
 if __name__ == "__main__":
-    check(make(236, 7)[1])
+    # Two rings are close in the owner's case, one ring is two clues, and three rings crowd together.
+    cases = [(236, 7), (79, 7), (882, 7)]
+    cases += [(seed, 3 + seed % 3, level) for seed in range(40) for level in (None, "medium")]
+    crowded = [case for case in cases if check(make(*case)[1])]
+    assert len(crowded) >= 10, crowded

@@ -3,12 +3,13 @@
 import itertools
 import random
 
+import clear_rings
 import honest_pictures
 import truthful_key
 from ratings import Rater, level_of
 from replay import ROUNDING, history, make, position, words
 from solve_pages import CAT, solutions
-from truthful_key import BADGE, RING, circles
+from truthful_key import BADGE, circles, ring_groups
 
 CASES = [
     *((42, 5, "easy"), (1, 7, "hard")),  # The owner's cases.
@@ -61,10 +62,11 @@ def check(seed, sheets, level, rating):
     assert f"Level: {level}" in map(words, puzzle)
     assert (WARNING in map(words, puzzle)) == (level == "hard")
 
-    rings = [position(ring) for ring in circles(key.find("./*/*[@href='#desk']/.."), RING)]
+    rings = [position(ring) for ring in ring_groups(key)]
     for step in zip(pairs, rings, second_lines(key), strict=True):
         check_step(rater, *step, level)
 
+    clear_rings.check(key)
     honest_pictures.check(puzzle, key)
     truthful_key.check(key, LevelReader)
 

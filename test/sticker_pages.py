@@ -12,7 +12,7 @@ from level_pages import LevelReader, check_step, second_lines
 from ratings import Rater
 from replay import ROUNDING, history, make, position, words
 from solve_pages import STICKER, solutions
-from truthful_key import RING, WHOLE_PRINT, Reader, circles, shared_area
+from truthful_key import WHOLE_PRINT, Reader, ring_groups, shared_area
 
 # Each is a seed, a number of sheets and a level.
 USUAL = [
@@ -73,7 +73,7 @@ def check(seed, sheets, level, number):
     assert [rater.difficulty(*pair) for pair in pairs] == [bare.difficulty(*pair) for pair in pairs]
 
     truthful_key.check(key, LevelReader if level else Reader)
-    rings = [position(ring) for ring in circles(key.find("./*/*[@href='#desk']/.."), RING)]
+    rings = [position(ring) for ring in ring_groups(key)]
     assert not any(page.is_covered(ring, 6.2 - ROUNDING) for ring in rings)
     if level:
         for step in zip(pairs, rings, second_lines(key), strict=True):

@@ -18,6 +18,12 @@ def circles(parent, radius):
     return [group for group in parent if len(group) and group[0].get("r") == str(radius)]
 
 
+def ring_groups(key):
+    """A ring is a white line and a red one, whether or not they have gaps."""
+    drawing = key.find("./*/*[@href='#desk']/..")
+    return [group for group in drawing if [line.get("fill") for line in group] == ["none"] * 2]
+
+
 def sentences(key):
     """Returns the list beside the picture, in which each sentence follows its number."""
     rows = [(badge, key[list(key).index(badge) + 1]) for badge in circles(key, BADGE)]
@@ -121,7 +127,7 @@ def check(key, reader_class=Reader):
     assert first == f"{order[0]} fell on the bare desk."
 
     drawing = key.find("./*/*[@href='#desk']/..")
-    rings = [position(ring) for ring in circles(drawing, RING)]
+    rings = [position(ring) for ring in ring_groups(key)]
     badges = {int(words(badge)): position(badge) for badge in circles(drawing, BADGE)}
     assert len(steps) == len(rings) == len(order) - 1
     assert sorted(badges) == list(range(2, len(order) + 1))
