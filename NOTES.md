@@ -50,6 +50,8 @@ Sizes are on a page printed at full A4.
   Prints within 0.1 mm² of the most are tied, and the earliest in the walk wins.
 - In the key, a number touches its own ring. If there's room, it's no nearer to another ring and
   hides no label. A print that's the clue for two steps has both numbers on one ring.
+- No ring's line is drawn within 6 mm of another ring's middle, at the puzzle's scale. Each has a gap
+  where it would run inside another, and no ring moves for this.
 - Existing files are replaced. If the key would go to the same file or stream as the puzzle, the
   puzzle is kept there and the command fails.
 - A page goes to a pipe or a device before any file is replaced, and to standard output after. If a

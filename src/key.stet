@@ -1,6 +1,6 @@
 // The page that rebuilds the pile in stages, and rings the clue that gives each step away.
 import markup
-import ./evidence { Clue, clear_radius }
+import ./evidence { Clue }
 import ./geometry { Point, distance, heading, point }
 import ./labels { Label, label_radius }
 import ./layout { centered, document, draw_cat, foot, line, margin, page_width, placed }
@@ -9,9 +9,8 @@ import ./picture { draw_desk, draw_label, polygons_path }
 import ./pile { Event, desk, desk_height, desk_width }
 import ./puzzle { Puzzle, cat_walks_partway }
 import ./rating { Level, can_be_marked, difficulties, plain_clues, scraps_at }
+import ./ring { draw_ring, highlight, ring_radius }
 
-const highlight = "#c8102e"
-const ring_radius = clear_radius + 1.0
 const badge_radius = 4.2
 
 // A print that's within this many square millimeters of the inkiest is as good.
@@ -154,13 +153,8 @@ fn badge(step: Int) -> Html {
 }
 
 fn draw_rings(puzzle: Puzzle, steps: [Clue]) -> List<Html> {
-  ring: Html = """
-    <circle r="{ring_radius}" fill="none" stroke="#fff" stroke-width="2"/>
-    <circle r="{ring_radius}" fill="none" stroke="{highlight}" stroke-width="1"/>
-    """
-  var drawings = steps.map(clue => placed(clue.at, 1.0, ring))
-
   rings = steps.map(clue => clue.at)
+  var drawings = rings.map(center => placed(center, 1.0, draw_ring(center, rings)))
   var taken = puzzle.labels.map(label => label.at) + rings
   for i, center in rings {
     best = number_spot(center, rings, taken.filter(spot => spot != center))
