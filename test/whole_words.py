@@ -2,11 +2,13 @@
 """Paints both pages in Chromium, and expects every word to show whole and clear of its neighbors."""
 import html
 import json
+import multiprocessing
 import os
 import re
 import shutil
 import subprocess
 import sys
+import tempfile
 from pathlib import Path
 
 from replay import make
@@ -15,6 +17,16 @@ ASKED = "Arial, Helvetica, sans-serif"
 
 # The first has Arial's widths.
 FONTS = ["Liberation Sans", "DejaVu Sans"]
+
+# Each is a seed, a number of sheets, a level and a page for the sticker.
+CASES = [
+    *((1, 7, "hard"), (3, 12)),  # The owner's cases.
+    *((1, sheets) for sheets in range(3, 13)),
+    *((2, 3, "easy"), (2, 8, "easy"), (2, 3, "medium"), (3, 12, "medium")),
+    *((2, 6, "hard"), (2, 9, "hard")),
+    (2**64 - 1, 4, "medium", 999),  # The longest foot and sticker.
+    *((15, 9), (41, 6, "medium")),  # A ring runs over a label.
+]
 
 
 def can_paint():
@@ -44,9 +56,16 @@ def check(*case):
     return faults(pages)
 
 
+def check_in_own_folder(case):
+    with tempfile.TemporaryDirectory(ignore_cleanup_errors=True) as folder:
+        os.chdir(folder)
+        return check(*case)
+
+
 if __name__ == "__main__":
     if not can_paint():
         Path(os.environ["SKIP_FILE"]).write_text(f"It needs Chromium, {' and '.join(FONTS)}.")
         sys.exit()
-    found = check(1, 7, "hard")
+    with multiprocessing.Pool(4) as pool:
+        found = sum(pool.map(check_in_own_folder, CASES, 1), [])
     assert not found, "\n".join(found)
