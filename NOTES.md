@@ -52,6 +52,8 @@ Sizes are on a page printed at full A4.
   hides no label. A print that's the clue for two steps has both numbers on one ring.
 - No ring's line is drawn within 6 mm of another ring's middle, at the puzzle's scale. Each has a gap
   where it would run inside another, and no ring moves for this.
+- Every word on both pages shows whole and clear of its neighbors, in Arial or in DejaVu Sans. So in
+  the key, a ring passes under a label.
 - Existing files are replaced. If the key would go to the same file or stream as the puzzle, the
   puzzle is kept there and the command fails.
 - A page goes to a pipe or a device before any file is replaced, and to standard output after. If a

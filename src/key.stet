@@ -25,7 +25,7 @@ pub fn page(puzzle: Puzzle, seed: u64, level: Level? = none) -> Text {
   proved require cat_walks_partway(puzzle.answer), can_be_marked(puzzle, level)
 
   steps = reasons(puzzle, level)
-  ringed: Html = "{draw_desk(puzzle.pile, puzzle.labels)}{draw_rings(puzzle, steps)}"
+  ringed: Html = "{draw_desk(puzzle.pile, [])}{draw_rings(puzzle, steps)}"
   body: Html = """
     <g id="answer" font-weight="bold">{line(point(margin, 30.0), 5.5, answer_line(puzzle))}</g>
     {placed(point(margin, 36.0), 0.57, ringed)}
@@ -146,15 +146,19 @@ fn list_reasons(puzzle: Puzzle, steps: [Clue], level: Level?) -> List<Html> {
 }
 
 fn badge(step: Int) -> Html {
+  (baseline, size) = if step < 10 { (1.9, 5.4) } else { (1.6, 4.5) }
   """
     <circle r="{badge_radius}" fill="{highlight}" stroke="#fff" stroke-width=".5"/>
-    <g fill="#fff" font-weight="bold">{centered(point(0.0, 1.9), 5.4, "{step}")}</g>
+    <g fill="#fff" font-weight="bold">{centered(point(0.0, baseline), size, "{step}")}</g>
     """
 }
 
+// The labels go over the rings, which might hide part of a letter.
 fn draw_rings(puzzle: Puzzle, steps: [Clue]) -> List<Html> {
   rings = steps.map(clue => clue.at)
   var drawings = rings.map(center => placed(center, 1.0, draw_ring(center, rings)))
+  drawings += puzzle.labels.sorted_by(label => label.letter).map(draw_label)
+
   var taken = puzzle.labels.map(label => label.at) + rings
   for i, center in rings {
     best = number_spot(center, rings, taken.filter(spot => spot != center))

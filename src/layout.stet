@@ -1,4 +1,6 @@
 // What the puzzle's page and the key's page have in common. Both are A4, in millimeters.
+//
+// The words have to fit in DejaVu Sans, which often stands in for Arial and is wider.
 import markup
 import ./geometry { Point, point }
 import ./picture { coordinates, definitions, ink, number }
@@ -16,7 +18,7 @@ pub fn document(title: Str, body: Html, footer: Str) -> Text {
     <title>{title}</title>
     {definitions()}
     <rect width="210" height="297" fill="#fffdf7"/>
-    <text x="{margin}" y="21" font-size="11" font-weight="bold">{title}</text>
+    <text x="{margin}" y="21" font-size="10" font-weight="bold">{title}</text>
     {body}
     {centered(point(page_width / 2.0, 290.0), 2.8, footer)}
     </svg>

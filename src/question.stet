@@ -9,6 +9,9 @@ import ./rating { Level, can_be_marked }
 import ./sticker { Sticker, sticker_radius }
 import ./view { View }
 
+// At this size, the story's longest line stops short of the cat.
+const story_size = 3.5
+
 pub fn page(puzzle: Puzzle, seed: u64, level: Level? = none) -> Text {
   proved require cat_walks_partway(puzzle.answer), can_be_marked(puzzle, level)
 
@@ -31,8 +34,8 @@ pub fn page(puzzle: Puzzle, seed: u64, level: Level? = none) -> Text {
 fn draw_level(level: Level?) -> Html {
   asked = level else return ""
   """
-    <rect x="123" y="13" width="34" height="8.4" rx="4.2" fill="#ead3ab"/>
-    <g font-weight="bold">{centered(point(140.0, 18.6), 4.0, "Level: {asked.name}")}</g>
+    <rect x="124" y="13" width="37" height="8.4" rx="4.2" fill="#ead3ab"/>
+    <g font-weight="bold">{centered(point(142.5, 18.6), 4.0, "Level: {asked.name}")}</g>
     """
 }
 
@@ -56,13 +59,13 @@ fn draw_story(count: Size, level: Level?) -> Html {
   opening =
     "What a mess! These {count} sheets fell on the desk, one after another. Partway through,"
   story: Html = """
-    {line(point(margin, top), 3.9, opening)}
-    {line(point(margin, top + pitch), 3.9, "Smudge the cat spilled the ink and walked over whatever was on top.")}
+    {line(point(margin, top), story_size, opening)}
+    {line(point(margin, top + pitch), story_size, "Smudge the cat spilled the ink and walked over whatever was on top.")}
     """
   if not is_hard { return story }
 
   tip = "A sheet may peep out in more than one place. Match the patterns!"
-  "{story}<g font-weight=\"bold\">{line(point(margin, top + 2.0 * pitch), 3.9, tip)}</g>"
+  "{story}<g font-weight=\"bold\">{line(point(margin, top + 2.0 * pitch), story_size, tip)}</g>"
 }
 
 table Hint    | seen: Str               | meaning: Str {

@@ -70,10 +70,12 @@ def check_labels(labels, events):
 
 def check_picture(drawing, events, labeled):
     """Anything that's drawn before the desk's rim has to be accounted for."""
+    labels = [mark for mark in drawing if mark.get("class") == "label"]
+    drawing = [mark for mark in drawing if mark not in labels]
     rim = next(at for at, mark in enumerate(drawing) if mark.tag.endswith("rect"))
     sheets = [event for event in events if event.name != CAT]
     desk, bottle, *marks = drawing[:rim]
-    papers, (shadows, outlines, prints, *labels) = marks[: len(sheets)], marks[len(sheets) :]
+    papers, (shadows, outlines, prints) = marks[: len(sheets)], marks[len(sheets) :]
     assert desk.get("href") == "#desk"
     assert bottle.get("href") == ("#bottle" if len(sheets) == len(events) else "#spill")
     assert [words(label) for label in labels] == sorted(event.name for event in labeled)

@@ -15,45 +15,45 @@ from pathlib import Path
 # Each row has a seed, a number of sheets, the answer, and digests of the puzzle's desk, the whole
 # puzzle and the key.
 KNOWN = [
-    (1, 3, "C, Smudge, A, B", "9a759563f711", "c18d18b6298c", "97ce6a9ad573"),
-    (1, 4, "C, D, Smudge, B, A", "c8e458c40cdd", "f7d05ae29306", "d5fc0b428a05"),
-    (1, 5, "D, C, A, E, Smudge, B", "45cb0c87bafe", "9e44614976de", "382d2ab111ac"),
-    (1, 6, "E, D, B, A, Smudge, F, C", "ad36c6b38f5d", "58209cb39e9f", "f297007c61ca"),
-    (1, 7, "C, G, Smudge, E, F, A, D, B", "e31917112096", "3a0db458e3d5", "1564179ddd6b"),
-    (1, 8, "E, F, A, B, Smudge, G, C, D, H", "c5c51d1ad860", "1048560038c5", "62323ea31c0c"),
-    (1, 9, "G, I, D, E, H, F, Smudge, C, B, A", "43023d394bfb", "6e82fd49cfb8", "9f84b6c320c6"),
-    (1, 10, "F, D, A, Smudge, I, C, E, J, H, G, B", "e1810141a6f4", "d991c3c1b425", "a944dad01a42"),
-    (1, 11, "F, H, I, C, G, A, Smudge, B, J, D, K, E", "e64547ab5bd6", "00262bc7b5e2", "3fd602befd29"),
-    (1, 12, "B, D, A, H, Smudge, C, J, K, L, I, F, E, G", "23a6ea85cc44", "e23ee1e27dc7", "ada5b82e8acd"),
-    (0, 7, "D, B, Smudge, C, A, G, E, F", "3b7af98db5b8", "82a8ca1c62bd", "f757c08073c5"),
-    (42, 7, "G, F, E, Smudge, D, A, C, B", "eb65944834f6", "c0b49ab87014", "7fd7252ef901"),
-    (18446744073709551615, 7, "F, G, C, D, Smudge, B, E, A", "2f913aea4be4", "83494eaa1052", "4598a18e8cc5"),
+    (1, 3, "C, Smudge, A, B", "9a759563f711", "b8633ea2f365", "f87f9c48c263"),
+    (1, 4, "C, D, Smudge, B, A", "c8e458c40cdd", "31b130ac4b19", "a28c9096051c"),
+    (1, 5, "D, C, A, E, Smudge, B", "45cb0c87bafe", "a471a9184100", "96bf5172792f"),
+    (1, 6, "E, D, B, A, Smudge, F, C", "ad36c6b38f5d", "37b24812f4ae", "3a54bd53365b"),
+    (1, 7, "C, G, Smudge, E, F, A, D, B", "e31917112096", "993ba665cb51", "3d395f84f6ff"),
+    (1, 8, "E, F, A, B, Smudge, G, C, D, H", "c5c51d1ad860", "7771caa94ab3", "6d2b89373562"),
+    (1, 9, "G, I, D, E, H, F, Smudge, C, B, A", "43023d394bfb", "98944c244599", "c0e84cc3fc74"),
+    (1, 10, "F, D, A, Smudge, I, C, E, J, H, G, B", "e1810141a6f4", "2455329a3549", "7b0de7a9ee58"),
+    (1, 11, "F, H, I, C, G, A, Smudge, B, J, D, K, E", "e64547ab5bd6", "e97a62a734ac", "442b948de18f"),
+    (1, 12, "B, D, A, H, Smudge, C, J, K, L, I, F, E, G", "23a6ea85cc44", "a969a53b00ba", "ca2001499dc7"),
+    (0, 7, "D, B, Smudge, C, A, G, E, F", "3b7af98db5b8", "b3efc8b92491", "3b4d038d865e"),
+    (42, 7, "G, F, E, Smudge, D, A, C, B", "eb65944834f6", "c62fced4e5d6", "2b5a77d44594"),
+    (18446744073709551615, 7, "F, G, C, D, Smudge, B, E, A", "2f913aea4be4", "316e489193a3", "005300e91c63"),
 ]
 
 # The same, with a level after the number of sheets.
 KNOWN_AT_LEVELS = [
-    (1, 3, "easy", "C, B, Smudge, A", "130edf0d52c6", "8335b375b151", "29d07db7a0bb"),
-    (1, 4, "easy", "B, Smudge, C, A, D", "59d2e86be9bb", "6f6a27dd8a62", "b7863986072a"),
-    (1, 5, "easy", "D, B, E, C, Smudge, A", "8ac49d9d4db4", "dfefd099280d", "5e688cd3c47d"),
-    (1, 6, "easy", "F, B, C, E, Smudge, D, A", "6eb3da68162e", "14375a3de000", "4b475da97e3a"),
-    (1, 7, "easy", "G, B, A, D, E, Smudge, C, F", "0a0e20381a03", "7ab1f557e23a", "9e24cb61ac25"),
-    (1, 8, "easy", "D, E, C, Smudge, A, G, F, H, B", "b1b793d8752d", "12f3fdf0dfd8", "d76dc2198b1c"),
-    (1, 3, "medium", "C, Smudge, A, B", "59e3ff2ab44b", "697bd76df6c9", "de307a7029ee"),
-    (1, 4, "medium", "B, D, C, Smudge, A", "174c5f5bd50f", "54c8a3815213", "6ea4c7cb4eae"),
-    (1, 5, "medium", "C, A, Smudge, E, D, B", "8882118ecd85", "a04c4bc24f2d", "dd5dcb5defd9"),
-    (1, 6, "medium", "B, F, Smudge, C, A, D, E", "3e168548df6e", "c29e53906414", "086082131f1e"),
-    (1, 7, "medium", "D, E, G, B, Smudge, C, A, F", "b54b01f905c5", "44b346c3d9ad", "0c92df1eb8c4"),
-    (1, 8, "medium", "B, G, E, Smudge, C, F, D, H, A", "75153ecd5b40", "81107c18be98", "47948c08789d"),
-    (1, 9, "medium", "C, D, B, Smudge, A, H, F, E, I, G", "0bfa6358ec31", "59d3110ff471", "e0c9cae164bc"),
-    (1, 10, "medium", "H, C, D, G, J, I, B, Smudge, F, A, E", "d8c62b5d3e71", "a9d525843cdc", "b044a533a0e9"),
-    (1, 11, "medium", "A, K, F, Smudge, D, C, B, J, I, G, H, E", "c1decd066c17", "f335bf1f9f9c", "4883982b5dec"),
-    (1, 12, "medium", "J, G, A, D, B, I, H, Smudge, L, C, F, K, E", "04e7495a666f", "7be6b1135b7e", "dc54a7f6015b"),
-    (1, 6, "hard", "A, C, Smudge, F, B, E, D", "fcdc32e59b75", "abc3719deee8", "e406f18f9742"),
-    (1, 7, "hard", "A, E, Smudge, D, F, C, G, B", "ab3fa347ec98", "9a78e11bc9d2", "92813aac6e1f"),
-    (1, 8, "hard", "H, G, E, D, C, B, Smudge, F, A", "d5f761ad3927", "32c5109018ba", "0716d0e83230"),
-    (1, 9, "hard", "G, F, B, H, Smudge, D, A, E, C, I", "01cc3b89262c", "15757c3ccc6a", "98af856be5d2"),
-    (42, 5, "easy", "D, Smudge, E, C, B, A", "9c1bb3199f56", "450852d05600", "6d09634e2d10"),
-    (18446744073709551615, 7, "hard", "F, A, C, B, D, Smudge, E, G", "2aa5dc968873", "c12a16a92b00", "31c75b3e6726"),
+    (1, 3, "easy", "C, B, Smudge, A", "130edf0d52c6", "3b64f31e81ab", "3510d0602a15"),
+    (1, 4, "easy", "B, Smudge, C, A, D", "59d2e86be9bb", "f494e0cacf45", "cdf84c2c4562"),
+    (1, 5, "easy", "D, B, E, C, Smudge, A", "8ac49d9d4db4", "a975d51a5cd1", "b8755fef052b"),
+    (1, 6, "easy", "F, B, C, E, Smudge, D, A", "6eb3da68162e", "3018f2bd2e08", "14996222c7ce"),
+    (1, 7, "easy", "G, B, A, D, E, Smudge, C, F", "0a0e20381a03", "2021b2f583ca", "3e76a5524322"),
+    (1, 8, "easy", "D, E, C, Smudge, A, G, F, H, B", "b1b793d8752d", "3c5469d4f780", "5387643f5952"),
+    (1, 3, "medium", "C, Smudge, A, B", "59e3ff2ab44b", "4c7ea0299ad3", "063dc3ceed13"),
+    (1, 4, "medium", "B, D, C, Smudge, A", "174c5f5bd50f", "8c36ed5e4e92", "cecd51c12260"),
+    (1, 5, "medium", "C, A, Smudge, E, D, B", "8882118ecd85", "8cd435c4e053", "ea12efda85a9"),
+    (1, 6, "medium", "B, F, Smudge, C, A, D, E", "3e168548df6e", "312d4173d5cc", "6e96bfa63970"),
+    (1, 7, "medium", "D, E, G, B, Smudge, C, A, F", "b54b01f905c5", "4d9993d1590b", "678da8a074c3"),
+    (1, 8, "medium", "B, G, E, Smudge, C, F, D, H, A", "75153ecd5b40", "85d9ad24a55f", "72077a060b44"),
+    (1, 9, "medium", "C, D, B, Smudge, A, H, F, E, I, G", "0bfa6358ec31", "abe42a32baab", "d5cb0e9e2451"),
+    (1, 10, "medium", "H, C, D, G, J, I, B, Smudge, F, A, E", "d8c62b5d3e71", "655ee71ce04e", "d9bc48a993c0"),
+    (1, 11, "medium", "A, K, F, Smudge, D, C, B, J, I, G, H, E", "c1decd066c17", "77e813471a44", "2a4ecac0959a"),
+    (1, 12, "medium", "J, G, A, D, B, I, H, Smudge, L, C, F, K, E", "04e7495a666f", "87bc29297a59", "203bf158a362"),
+    (1, 6, "hard", "A, C, Smudge, F, B, E, D", "fcdc32e59b75", "3c23b98bac1b", "323ae28203ee"),
+    (1, 7, "hard", "A, E, Smudge, D, F, C, G, B", "ab3fa347ec98", "54e7028c4eaa", "5b60016893ab"),
+    (1, 8, "hard", "H, G, E, D, C, B, Smudge, F, A", "d5f761ad3927", "7dfe4d7c7979", "862f0ee0f49c"),
+    (1, 9, "hard", "G, F, B, H, Smudge, D, A, E, C, I", "01cc3b89262c", "52911d9b292b", "2848afa9ff77"),
+    (42, 5, "easy", "D, Smudge, E, C, B, A", "9c1bb3199f56", "d7b69b8a4b20", "d2393d1bcd60"),
+    (18446744073709551615, 7, "hard", "F, A, C, B, D, Smudge, E, G", "2aa5dc968873", "dc9adf1589dc", "e1671e221cda"),
 ]
 
 
