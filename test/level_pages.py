@@ -5,6 +5,7 @@ import random
 
 import clear_rings
 import honest_pictures
+import stage_letters
 import truthful_key
 from ratings import Rater, level_of
 from replay import ROUNDING, history, make, position, words
@@ -68,6 +69,7 @@ def check(seed, sheets, level, rating):
 
     clear_rings.check(key)
     honest_pictures.check(puzzle, key)
+    stage_letters.check(key)
     truthful_key.check(key, LevelReader)
 
 
