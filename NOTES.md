@@ -54,6 +54,9 @@ Sizes are on a page printed at full A4.
   where it would run inside another, and no ring moves for this.
 - Every word on both pages shows whole and clear of its neighbors, in Arial or in DejaVu Sans. So in
   the key, a ring passes under a label.
+- In the key's stages, every letter is at least 6 pt, on its own sheet and clear of ink and other
+  labels. The sheet that has just fallen has the largest. The others' labels grow to fit, and with 12
+  sheets they have no rim and aren't bold.
 - Existing files are replaced. If the key would go to the same file or stream as the puzzle, the
   puzzle is kept there and the command fails.
 - A page goes to a pipe or a device before any file is replaced, and to standard output after. If a

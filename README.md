@@ -148,6 +148,7 @@ before it's taken.
 | honest_pictures.py | Every picture of the desk shows just the paper, edges and ink that a replay does. |
 | truthful_key.py | Each sentence is about its step, and is true at the ring nearest to its number. Each ring has its clean paper, and isn't the first print or an overlap by the spill. A print that's ringed on a sheet is the best there. |
 | clear_rings.py | Each ring's line keeps 6 mm from the other rings' middles, has no other gap, and touches its number. |
+| stage_letters.py | In every stage, each letter is at least 6 pt, and its label is on its own sheet and clear of ink and the others. The newest is the largest. |
 | true_ratings.py | The report agrees with a separate rating of the saved pages, which are the same as without `--rate`. |
 | level_pages.py | At each level's smallest and largest size, the pages have that rating and meet the first three rows. Plain steps ring plain clues, and a hard key names the right scraps. |
 | sticker_pages.py | There's one sticker, with the right words, and the rest of both pages is unchanged. From what it leaves showing, only the key's answer fits, the key is true and each step has the same rating. |

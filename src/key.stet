@@ -5,7 +5,7 @@ import ./geometry { Point, distance, heading, point }
 import ./labels { Label, label_radius }
 import ./layout { centered, document, draw_cat, foot, line, margin, page_width, placed }
 import ./order { is_shown }
-import ./picture { draw_desk, draw_label, polygons_path }
+import ./picture { draw_desk, draw_label, draw_labels, letter_size, polygons_path }
 import ./pile { Event, desk, desk_height, desk_width }
 import ./puzzle { Puzzle, cat_walks_partway }
 import ./rating { Level, can_be_marked, difficulties, plain_clues, scraps_at }
@@ -20,6 +20,9 @@ const stages_top = 140.0
 const stages_height = 146.0
 const caption_height = 9.0
 const gutter = 4.0
+
+// This is 6 points, with a little over for rounding.
+const min_letter_size = 2.125
 
 pub fn page(puzzle: Puzzle, seed: u64, level: Level? = none) -> Text {
   proved require cat_walks_partway(puzzle.answer), can_be_marked(puzzle, level)
@@ -157,7 +160,7 @@ fn badge(step: Int) -> Html {
 fn draw_rings(puzzle: Puzzle, steps: [Clue]) -> List<Html> {
   rings = steps.map(clue => clue.at)
   var drawings = rings.map(center => placed(center, 1.0, draw_ring(center, rings)))
-  drawings += puzzle.labels.sorted_by(label => label.letter).map(draw_label)
+  drawings += draw_labels(puzzle.labels)
 
   var taken = puzzle.labels.map(label => label.at) + rings
   for i, center in rings {
@@ -216,23 +219,28 @@ fn draw_stages(puzzle: Puzzle) -> List<Html> {
     caption =
       centered(corner + point(size.x / 2.0, size.y + 4.8), 3.6, "{turn + 1}. {name(event)} {verb}")
     panels.push(
-      "<g class=\"stage\">{placed(corner, scale, draw_stage(puzzle, turn))}{caption}</g>\n"
+      "<g class=\"stage\">{placed(corner, scale, draw_stage(puzzle, turn, scale))}{caption}</g>\n"
     )
   }
 
   panels
 }
 
-// Draws the desk just after one event. A sheet that has just fallen gets a bold line and label.
-fn draw_stage(puzzle: Puzzle, turn: Size) -> Html {
+// Draws the desk just after one event. A sheet that has just fallen gets a bold line and the
+// largest label. The others' letters can still be read when the picture is drawn at `scale`.
+fn draw_stage(puzzle: Puzzle, turn: Size, scale: F64) -> Html {
   stage = puzzle.pile.stage(turn + 1)
   fallen = stage.sheets.size
-  if puzzle.answer[turn] is :cat { return draw_desk(stage, puzzle.labels[..fallen]) }
+  size = max(letter_size, min_letter_size / scale)
+  if puzzle.answer[turn] is :cat {
+    return "{draw_desk(stage, [])}{draw_labels(puzzle.labels[..fallen], size)}"
+  }
 
   newest = stage.sheets[fallen - 1]
   """
-    {draw_desk(stage, puzzle.labels[..fallen - 1])}
+    {draw_desk(stage, [])}
     <path fill="none" stroke="{highlight}" stroke-width="2" d="{polygons_path([newest.outline()])}"/>
+    {draw_labels(puzzle.labels[..fallen - 1], size)}
     {placed(newest.center, 2.8, draw_label(Label { letter: newest.letter, at: point(0.0, 0.0) }))}
     """
 }

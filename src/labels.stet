@@ -6,7 +6,7 @@ import ./view { View }
 pub const label_radius = 4.5
 
 // A rim of the sheet's pattern has to show all around its label.
-const room_needed = label_radius + 2.5
+pub const room_needed = label_radius + 2.5
 
 pub data Label { letter: Char, at: Point }
 

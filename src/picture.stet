@@ -2,7 +2,7 @@
 // alphabetical order, and the file doesn't list the answer.
 import markup
 import ./geometry { Point, Polygon, Segment, point }
-import ./labels { Label, label_radius }
+import ./labels { Label, label_radius, room_needed }
 import ./pile { Pile, desk_height, desk_width }
 import ./view { SheetView, View, uncovered }
 
@@ -11,6 +11,8 @@ const desk_art: Html = embed "art/desk.html"
 
 // Outlines have the ink's color too, so that a print across an edge looks whole.
 pub const ink = "#22204a"
+
+pub const letter_size = 6.2
 
 // The shapes that the pictures refer to. A document needs them once.
 pub fn definitions() -> Html { "<defs>\n{patterns}{desk_art}</defs>\n" }
@@ -24,7 +26,7 @@ pub fn draw_desk(pile: Pile, labels: [Label]) -> Html {
     <use href="#desk"/>
     {draw_bottle(pile)}
     {draw_view(View(pile))}
-    {labels.sorted_by(label => label.letter).map(draw_label)}
+    {draw_labels(labels)}
     <rect width="{desk_width}" height="{desk_height}" fill="none" stroke="#a87c4a" stroke-width="1.2" rx="1"/>
     """
 }
@@ -66,11 +68,24 @@ fn shadows(view: View) -> List<Polygon> {
   pieces.sorted_by(piece => piece.corners[0].x)
 }
 
-pub fn draw_label(label: Label) -> Html {
+pub fn draw_labels(labels: [Label], size: F64 = letter_size) -> List<Html> {
+  labels.sorted_by(label => label.letter).map(label => draw_label(label, size))
+}
+
+// The disc grows with its letter, but only within the room that every label has. To fit in that, a
+// larger letter is thinner, does without the rim, and sits higher for the sake of a J's tail.
+pub fn draw_label(label: Label, size: F64 = letter_size) -> Html {
+  enlarged = size / letter_size
+  (radius, rim, baseline, weight) = if label_radius * enlarged + 0.2 <= room_needed {
+    (label_radius * enlarged, ".4", 2.2 * enlarged, "bold")
+  } else {
+    (room_needed, "0", 2.0 * enlarged, "normal")
+  }
+
   """
     <g class="label" transform="translate({coordinates(label.at)})">
-      <circle r="{label_radius}" fill="#fff" stroke="{ink}" stroke-width=".4"/>
-      <text y="2.2" font-size="6.2" font-weight="bold" text-anchor="middle">{label.letter}</text>
+      <circle r="{number(radius)}" fill="#fff" stroke="{ink}" stroke-width="{rim}"/>
+      <text y="{number(baseline)}" font-size="{number(size)}" font-weight="{weight}" text-anchor="middle">{label.letter}</text>
     </g>
     """
 }

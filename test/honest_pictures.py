@@ -64,7 +64,6 @@ def check_shadows(shadows, sheets):
 def check_labels(labels, events):
     patterns = {event.name: event.pattern for event in events}
     for label in labels:
-        assert label[0].get("r") == "4.5"
         assert look(events, position(label)) == (patterns[words(label)], False), words(label)
 
 
@@ -111,7 +110,10 @@ def check(puzzle, key):
     assert re.fullmatch(r"translate\([\d ]+\) scale\(1\)", drawing.get("transform"))
     assert check_picture(drawing, events, sheets) == []
 
-    check_picture(key.find("./*/*[@href='#desk']/.."), events, sheets)
+    ringed = key.find("./*/*[@href='#desk']/..")
+    check_picture(ringed, events, sheets)
+    assert {label[0].get("r") for label in of_class(drawing, "label") + of_class(ringed, "label")} == {"4.5"}
+
     for turn, (drawing, _) in enumerate(of_class(key, "stage")):
         earlier = [event for event in events[:turn] if event is not cat]
         check_picture(drawing, events[: turn + 1], earlier)

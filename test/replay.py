@@ -81,7 +81,7 @@ def history(key):
         if words(caption) == f"{number}. {CAT} walks":
             events.append(Event(CAT, polygons(of_class(drawing, "prints")[0])))
             continue
-        *_, bold_outline, bold_label = drawing
+        *_, bold_outline, bold_label = (mark for mark in drawing if mark.get("class") != "label")
         letter = words(bold_label)
         assert words(caption) == f"{number}. {letter} falls"
         known = {event.pattern for event in events}
