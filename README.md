@@ -106,7 +106,8 @@ Distances, angles, areas and overlaps are as the program measures them, and the 
 - The first print is never a clue, nor is an overlap less than 20 mm from the middle of the spill.
 
 **Proved of levels**
-- The pages and the report go by the clues that a reader has, and never by the search's shorter list.
+- The pages and the report go by a fresh look at the finished pile, and never by the search's shorter
+  list of clues. That this look counts an overlap just when it's clear of the ink is only tested.
 - A puzzle has the level that was asked for, as the program rates it, or else it's an easy one that was
   asked for as medium. Then its seed was given, and the warning comes before anything is written.
 - An easy puzzle's plain clues alone allow just its answer. Which clues are plain is only tested.
@@ -123,7 +124,7 @@ Distances, angles, areas and overlaps are as the program measures them, and the 
 **Checked on every run.** The proofs about the order, the labels' room, where sheets lie and the level
 hold because the search tests each drop, and throws away those that fail. If none is left, it gives up.
 In the same way, each clue is tested against its rules as it's found, and each place for the sticker
-before it's taken.
+before it's taken. The order and the level are tested again after the fresh look, which panics if they fail.
 
 **Only tested**
 - Which pieces show, and which clues are large and clear enough. Both are compared with a replay of

@@ -107,7 +107,7 @@ fn choose(options: Options, count: SheetCount) -> (u64, Puzzle?) {
     // A random seed is kept short, since it's read back from the foot of the page.
     seed = u64(Random.below(1_000_000))
     puzzle = maker.make(seed, count, options.level) else return (seed, none)
-    if has_level(puzzle, options.level) { return (seed, puzzle) }
+    if options.level is none or options.level == level_of(puzzle) { return (seed, puzzle) }
   }
 }
 

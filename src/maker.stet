@@ -5,7 +5,7 @@ import ./geometry { Point, heading, point, total_area }
 import ./goal { Goal, SheetCount }
 import ./pile { Event, Pattern, Pile, Sheet, desk, desk_height, desk_width, print_radius }
 import ./puzzle { Puzzle, cat_walks_partway }
-import ./rating { Level, can_be_marked, has_level }
+import ./rating { Level, can_be_marked, has_level, level_of }
 import ./trail { choose_spill, min_whole_prints, spill_radius, walk }
 import ./view { uncovered }
 
@@ -79,8 +79,15 @@ pub fn make(seed: u64, count: SheetCount, level: Level? = none) -> Puzzle? {
 
 // Looks at the pile again as a reader does, which can only add clues.
 fn finish(draft: Puzzle, level: Level?) -> Puzzle {
+  claim can_be_marked(result, level) and identical(result.pile, draft.pile)
+
   puzzle = Puzzle.of(draft.pile, :ink) else panic("more clues can't put the order in doubt")
-  if not can_be_marked(puzzle, level) { panic("more clues can only make a middling step plain") }
+  asked = level else return puzzle
+  really = level_of(puzzle)
+  if really != asked and (asked, really) is not (:medium, :easy) {
+    panic("more clues can only make a middling step plain")
+  }
+
   puzzle
 }
 

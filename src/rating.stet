@@ -30,13 +30,13 @@ const min_tricky_gap = 3.0
 const hard_tricky_steps = 2
 
 // Any puzzle will do if no level was asked for.
-pub fn has_level(puzzle: Puzzle, level: Level?) -> Bool {
+pub spec fn has_level(puzzle: Puzzle, level: Level?) -> Bool {
   level is none or level == level_of(puzzle)
 }
 
 // Pages may be marked with a level if the reader's clues give the puzzle that level. But a medium
 // one may be really easy, since the search overlooks some clues, and it may be in print already.
-pub fn can_be_marked(puzzle: Puzzle, level: Level?) -> Bool {
+pub spec fn can_be_marked(puzzle: Puzzle, level: Level?) -> Bool {
   puzzle.berth is :ink
     and (has_level(puzzle, level) or (level == Level.medium and level_of(puzzle) is :easy))
 }
