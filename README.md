@@ -151,7 +151,7 @@ before it's taken. The order and the level are tested again after the fresh look
 | clear_rings.py | Each ring's line keeps 6 mm from the other rings' middles, has no other gap, and touches its number. |
 | stage_letters.py | In every stage, each letter is at least 6 pt, and its label is on its own sheet and clear of ink and the others. The newest is the largest. |
 | true_ratings.py | The report agrees with a separate rating of the saved pages, which are the same as without `--rate`. |
-| level_pages.py | At each level's smallest and largest size, the pages have that rating and meet the first three rows. Plain steps ring plain clues, and a hard key names the right scraps. |
+| level_pages.py | At each level's smallest and largest size, the pages have that rating and meet the first five rows. So do two medium seeds that are really easy. Plain steps ring plain clues, and a hard key names the right scraps. |
 | sticker_pages.py | There's one sticker, with the right words, and the rest of both pages is unchanged. From what it leaves showing, only the key's answer fits, the key is true and each step has the same rating. |
 | whole_words.py | Painted by Chromium, in DejaVu Sans and in a font with Arial's widths, every word shows whole and clear of its neighbors. It's skipped on a machine without those. |
 | known_seeds.py | Desks, puzzles and keys of every size, at every level and none, match their records, byte for byte. |

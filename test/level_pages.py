@@ -1,7 +1,10 @@
 #!/usr/bin/env python3
 """Rates the pages of each level (rule 7 in NOTES.md), and holds them to all the other rules too."""
 import itertools
+import multiprocessing
+import os
 import random
+import tempfile
 
 import clear_rings
 import honest_pictures
@@ -73,9 +76,13 @@ def check(seed, sheets, level, rating):
     truthful_key.check(key, LevelReader)
 
 
-if __name__ == "__main__":
+def check_in_own_folder(case):
     random.seed(0)
-    for case in CASES:
-        check(*case, rating=case[2])
-    for case in REALLY_EASY:
-        check(*case, rating="easy")
+    with tempfile.TemporaryDirectory() as folder:
+        os.chdir(folder)
+        check(*case, rating="easy" if case in REALLY_EASY else case[2])
+
+
+if __name__ == "__main__":
+    with multiprocessing.Pool(4) as pool:
+        pool.map(check_in_own_folder, CASES + REALLY_EASY, 1)
