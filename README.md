@@ -27,13 +27,19 @@ stages.
 | `--answer-page N` | Puts a sticker on the puzzle that says "Answer on page N", for N from 1 to 999. See The sticker below. |
 
 It exits with 2 for a wrong option, and with 1 if it can't write a page, or finds no fair pile or no
-fair place for the sticker. If standard output is a closed pipe, it ends with 141. With `--rate`, a
-failure prints no report, and if a page would go where the report does, it exits with 1 and writes
-nothing. NOTES.md says what counts as a clue.
+fair place for the sticker. If standard output is a closed pipe, it ends with 141.
 
-If either page can't be saved, nothing is printed and both files are left as they were. If a written
-page can't be taken back, as with a pipe, the message says which. A run that's killed between its two
-pages, or runs that save to the same names at once, can still leave a mixed pair, whose feet differ.
+## Saving
+
+A page replaces any file that has its name. If either page can't be saved, nothing is printed, not even
+the report, and both files are left as they were. If a written page can't be taken back, as with a
+pipe, the message says which.
+
+If the key would go to the same file or stream as the puzzle, the puzzle is kept there and the command
+fails. With `--rate`, if a page would go where the report does, the command fails and writes nothing.
+
+A run that's killed between its two pages, or runs that save to the same names at once, can still leave
+a mixed pair. You can tell by the lines at the feet of the two pages, which then differ.
 
 ## Ratings
 
@@ -48,7 +54,8 @@ A **step** joins an event to the one before. It's **plain** if any clue that cou
 
 A step between two sheets is **tricky** if their main pieces are at least 3 mm apart. Every other
 step is **middling**. A puzzle is **easy** if every step is plain, **hard** if at least two are
-tricky, and otherwise **medium**. All of this is judged in the finished picture.
+tricky, and otherwise **medium**. All of this is judged in the finished picture. NOTES.md says what
+counts as a clue.
 
 ## Levels
 
@@ -57,8 +64,8 @@ of sheets and any level from its foot.
 
 There's one exception. A few medium seeds, such as `--seed 500046 -n 8`, are really easy. One may be in
 print, so it's still made, with "medium" on its pages, and the command exits with 0. Its report ends
-"Rating: easy", and a line on standard error says so and suggests another seed. A seed that the
-program picks is never one of these.
+"Rating: easy", and a line on standard error says so and suggests another seed. That line comes first,
+even if the pages then can't be saved. A seed that the program picks is never one of these.
 
 | Level | Sheets allowed | Default |
 |-|-|-|
@@ -76,11 +83,10 @@ tricky step.
 the key, the feet and the report stay as they are, so the key can be made again without the option.
 
 Its usual place is the bottom right corner, with its middle 22 mm from each edge, or the bottom left if
-the ink bottle is at the bottom right. It may cover paper and prints. But if it would crowd a label,
-hide a clue that the key rings, change a step's rating or leave fewer than five whole prints, it moves
-to another corner, or else to the nearest fair place. That happens to about one puzzle in seven with 7
-sheets, and to nearly half with 12. If no place is fair, the command exits with 1 and writes nothing.
-No seed is known to do that.
+the ink bottle is at the bottom right. It may cover paper and prints, but it moves if it would spoil the puzzle there, even
+onto the middle of the pile. NOTES.md says which places are fair. It moves in about one puzzle in seven
+with 7 sheets, and in nearly half with 12. If no place is fair, the command exits with 1 and writes
+nothing. No seed is known to do that.
 
 ## How sure it is
 
@@ -92,7 +98,8 @@ Distances, angles, areas and overlaps are as the program measures them, and the 
 - Just one order fits the clues, including the cat's turn. It's the order in which the pile was made.
 - The cat walks exactly once, with at least a third of the sheets, rounded down, on each side.
 - For each step, the key chooses a clue about that event and the one before it.
-- For a print on a sheet, it chooses the one with the most ink there, to within 0.1 mm².
+- For a print on a sheet, it chooses the one with the most ink there, to within 0.1 mm², of those that
+  count.
 
 **Proved of the pile and its clues**
 - There are as many sheets as the search was asked for. They're lettered from A on, no two share a
@@ -102,7 +109,8 @@ Distances, angles, areas and overlaps are as the program measures them, and the 
 - Every sheet is on the desk, at least 14 mm from the middle of the spill, and turned at least 9° from
   each sheet that it overlaps.
 - The sheets just before and just after the walk don't overlap.
-- Each sheet in a clue shows at least 90 mm² of clean paper within 12 mm of that clue.
+- Each sheet in a clue shows at least 90 mm² of clean paper within 12 mm of that clue. Paper under ink
+  or under a label isn't clean.
 - The first print is never a clue, nor is an overlap less than 20 mm from the middle of the spill.
 
 **Proved of levels**
@@ -129,10 +137,12 @@ before it's taken. The order and the level are tested again after the fresh look
 **Only tested**
 - Which pieces show, and which clues are large and clear enough. Both are compared with a replay of
   random piles at single spots, and the sizes of a clue in NOTES.md are tried from both sides.
-- That a clue records the right amount of ink, and that the key rings the earliest of tied prints.
+- That a clue records the right amount of ink, and that of tied prints the key rings the earliest in
+  the walk.
 - Finding a main piece, and which clues are plain. The first is compared with a flood of random grids,
   and each limit under Ratings is tried from both sides.
-- That the search finds a pile, that five prints show whole, and that the letters spell nothing rude.
+- That the search finds a pile, that at least five prints show whole, and that the letters spell none
+  of a few rude words.
 - What a sticker hides, and that it finds a place, in the usual corner when that's fair. That it stays on
   the desk and off the spill, and spares five whole prints and the clues that the key rings.
 - Reading the options, and that a sticker leaves the key and the report as they were.

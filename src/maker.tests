@@ -10,7 +10,7 @@ fn describe(sheet: Sheet) -> Text {
   "{sheet.letter} {sheet.pattern} {measures.map(measure => measure.to_fixed(2)).join(" ")}"
 }
 
-// The rules for a pile in NOTES.md, with their numbers written out and measured by the slow model.
+// README.md's rules for a pile, with their numbers written out and measured by the slow model.
 fn expect_fair_pile(pile: Pile) {
   for layer, sheet in pile.sheets {
     expect around(sheet, 1).all(is_on_desk)
