@@ -35,10 +35,11 @@ pub type Sign =
   | print_on     // A print is on the sheet.
   | print_under  // The sheet hides part of a print.
 
-// What has to be clear of an overlap, for a print not to spoil it.
-pub type Berth =
-  | ink     // The ink that shows. This is the reader's rule.
-  | circle  // A circle around the whole print. The search keeps to this, so seeds keep their piles.
+// A draft may have fewer clues than a reader finds. The search keeps to those, since any others
+// would give seeds different piles.
+pub type Status =
+  | draft     // An overlap counts if it's clear of a circle around each print that shows.
+  | finished  // It need only be clear of the ink that shows. This is the reader's rule.
 
 pub data Clue {
   earlier: Event,
@@ -66,7 +67,7 @@ pub spec fn avoids_sticker(view: View, spot: Point) -> Bool {
   if view.sticker is some(sticker) { distance(sticker.center, spot) - 18.0 >= 6.2 } else { true }
 }
 
-pub fn gather(view: View, labels: [Label], berth: Berth = :ink) -> List<Clue> {
+pub fn gather(view: View, labels: [Label], status: Status) -> List<Clue> {
   claim every clue in result { avoids_sticker(view, clue.at) }
   claim every clue in result { are_sheets_known(view, labels, clue) }
   claim every clue in result {
@@ -83,7 +84,7 @@ pub fn gather(view: View, labels: [Label], berth: Berth = :ink) -> List<Clue> {
 
     for lower in 0..upper {
       found = overlap_signs(view.sheets[lower].sheet, shown.sheet)
-      clues += found.filter(clue => is_in_plain_sight(view, labels, berth, lower, upper, clue.at))
+      clues += found.filter(clue => is_in_plain_sight(view, labels, status, lower, upper, clue.at))
     }
 
     inked = view.prints.filter_map(print => ink_clue(shown, print))
@@ -138,7 +139,7 @@ fn bold_crossing(a: Segment, b: Segment) -> Point? {
 fn is_in_plain_sight(
   view: View,
   labels: [Label],
-  berth: Berth,
+  status: Status,
   lower: Size,
   upper: Size,
   spot: Point,
@@ -157,16 +158,16 @@ fn is_in_plain_sight(
   }
 
   labels.all(label => distance(label.at, spot) >= clear_radius + label_radius)
-    and view.prints.all(ink => is_clear_of(ink, berth, spot))
+    and view.prints.all(ink => is_clear_of(ink, status, spot))
     and distance(view.spill, spot) >= clear_radius + spill_radius
     and is_uncovered(view, spot)
     and is_recognizable(view, labels, view.sheets[lower], spot)
     and is_recognizable(view, labels, view.sheets[upper], spot)
 }
 
-fn is_clear_of(ink: PrintView, berth: Berth, spot: Point) -> Bool {
+fn is_clear_of(ink: PrintView, status: Status, spot: Point) -> Bool {
   distance(ink.print.center, spot) >= clear_radius + print_radius
-    or (berth is :ink and ink.pieces.all(piece => piece.distance_to(spot) >= clear_radius))
+    or (status is :finished and ink.pieces.all(piece => piece.distance_to(spot) >= clear_radius))
 }
 
 fn is_recognizable(view: View, labels: [Label], paper: SheetView, spot: Point) -> Bool {

@@ -12,7 +12,7 @@ fn name(event: Event) -> Text {
 }
 
 fn seen(pile: Pile, labels: [Label] = []) -> Text {
-  clues = gather(View(pile), labels)
+  clues = gather(View(pile), labels, :finished)
   clues.map(clue => "{name(clue.earlier)}<{name(clue.later)} {clue.sign.name}").join(", ")
 }
 
@@ -272,7 +272,7 @@ test "every clue is true, and a replay finds it in plain sight" (seed: u32) {
   var rng = random.new(seed)
   pile = Pile { ..any_pile(edit rng), spill: any_spot(edit rng) }
   events = pile.events()
-  for clue in gather(View(pile), []) {
+  for clue in gather(View(pile), [], :finished) {
     expect (events.find(clue.earlier), events.find(clue.later)) is (some(a), some(b)) and a < b
     match clue.sign {
       :corner | :crossing => expect_plain_overlap(pile, clue)
@@ -285,7 +285,8 @@ test "a print spoils an overlap just when a replay finds its ink within 6 mm" (s
   set_time_limit(120s)
   var rng = random.new(seed)
   sheets = [square('A', 50.0, 50.0), square('B', 82.0, 50.0, degrees: 35.0 + 20.0 * rng.float())]
-  overlap = rng.choice(gather(View(without_cat(sheets)), [])) else panic("they don't overlap")
+  overlap =
+    rng.choice(gather(View(without_cat(sheets)), [], :finished)) else panic("they don't overlap")
 
   // The print may be on top, or partly or wholly under either sheet.
   center = overlap.at + heading(7.0 * rng.float()) * (13.0 * rng.float().sqrt())
@@ -298,7 +299,7 @@ test "a print spoils an overlap just when a replay finds its ink within 6 mm" (s
   clean = min(clean_paper(pile, [], 'A', overlap.at), clean_paper(pile, [], 'B', overlap.at))
 
   // Counting spots is too rough to judge a case that's this close to a limit.
-  counts = gather(View(pile), []).has(overlap)
+  counts = gather(View(pile), [], :finished).has(overlap)
   if nearest < 6.0 { expect not counts }
   if nearest > 6.3 and clean > 92.0 { expect counts }
 }
@@ -313,8 +314,9 @@ test "coming first costs a print its own clues, and changes no other clue" (seed
   set_time_limit(120s)
   var rng = random.new(seed)
   pile = any_pile(edit rng)
-  if_not_first = gather(View(Pile { ..pile, prints: mid_walk(pile.prints) }), [])
-  expect gather(View(pile), []) == if_not_first.filter(clue => clue.at != pile.prints[0].center)
+  if_not_first = gather(View(Pile { ..pile, prints: mid_walk(pile.prints) }), [], :finished)
+  expect gather(View(pile), [], :finished)
+    == if_not_first.filter(clue => clue.at != pile.prints[0].center)
 }
 
 test "a replay finds 90 square millimeters of clean paper on each sheet of every clue" (seed: u32) {
@@ -325,7 +327,7 @@ test "a replay finds 90 square millimeters of clean paper on each sheet of every
   // Narrow sheets put many more clues near the limit.
   for edit sheet in pile.sheets { sheet.width *= 0.1 + 0.9 * rng.float() }
   labels = any_labels(edit rng, pile)
-  for clue in gather(View(pile), labels) {
+  for clue in gather(View(pile), labels, :finished) {
     for event in [clue.earlier, clue.later] {
       :sheet(letter) = event else continue
       expect clean_paper(pile, labels, letter, clue.at) > 88.0

@@ -353,7 +353,7 @@ test "the help describes the sticker" with scenarios {
 // it has just one print.
 fn main_with_sandwich() -> u8 {
   options = cli.read<Options>("papers") catch e { return cli.report(e) }
-  puzzle = Puzzle.of(sandwich()) else panic("it was refused")
+  puzzle = Puzzle.finished(sandwich()) else panic("it was refused")
   write_all(puzzle, 1, options) catch e { return io.report(1, "papers: {e}") }
 
   0

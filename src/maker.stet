@@ -81,7 +81,7 @@ pub fn make(seed: u64, count: SheetCount, level: Level? = none) -> Puzzle? {
 fn finish(draft: Puzzle, level: Level?) -> Puzzle {
   claim can_be_marked(result, level) and identical(result.pile, draft.pile)
 
-  puzzle = Puzzle.of(draft.pile, :ink) else panic("more clues can't put the order in doubt")
+  puzzle = Puzzle.finished(draft.pile) else panic("more clues can't put the order in doubt")
   asked = level else return puzzle
   really = level_of(puzzle)
   if really != asked and (asked, really) is not (:medium, :easy) {
@@ -100,7 +100,7 @@ fn build(edit rng: Rng, goal: Goal, cat_turn: Size) -> Puzzle? {
   }
 
   var puzzle =
-    try Puzzle.of(Pile { sheets: [], cat_turn, spill: choose_spill(edit rng), prints: [] }, :circle)
+    try Puzzle.draft(Pile { sheets: [], cat_turn, spill: choose_spill(edit rng), prints: [] })
   letters = shuffled_letters(edit rng, goal.count)
   patterns = rng.sample(Pattern.all, goal.count)
   for turn in 0..goal.count {
@@ -151,7 +151,7 @@ fn let_cat_walk(edit rng: Rng, goal: Goal, pile: Pile) -> Puzzle? {
   for _ in 0..tries_for_each_event {
     target = top.center + heading(2.0 * pi * rng.float()) * (top.width / 2.0)
     prints = walk(edit rng, pile.spill, target) else continue
-    puzzle = Puzzle.of(Pile { ..copy pile, prints }, :circle) else continue
+    puzzle = Puzzle.draft(Pile { ..copy pile, prints }) else continue
     if goal.accepts(puzzle) { return puzzle }
   }
 
@@ -183,8 +183,7 @@ fn drop_sheet(edit rng: Rng, goal: Goal, before: Puzzle, blank: Sheet) -> Puzzle
     center = point(desk_width * rng.float(), desk_height * rng.float())
     sheet = Sheet { ..blank, center, angle: pi * (rng.float() - 0.5) }
     if not lands_well(pile, sheet) or goal.skips(before, sheet) { continue }
-    puzzle =
-      Puzzle.of(Pile { ..copy pile, sheets: copy pile.sheets + [sheet] }, :circle) else continue
+    puzzle = Puzzle.draft(Pile { ..copy pile, sheets: copy pile.sheets + [sheet] }) else continue
     if not goal.accepts(puzzle) { continue }
 
     bare = total_area(uncovered([sheet.outline()], outlines))

@@ -69,7 +69,7 @@ test "any seed gives an easy pile, and a medium one" (seed: u64, count: SmallCou
   puzzle = make(seed, count, if is_easy { :easy } else { :medium }) else panic("no puzzle")
 
   // The search goes by fewer clues than the reader has, so a medium pile may be really easy.
-  draft = Puzzle.of(puzzle.pile, :circle) else panic("it was refused")
+  draft = Puzzle.draft(puzzle.pile) else panic("it was refused")
   expect difficulties(draft).all(step => step is :plain) == is_easy
   expect draft.clues.all(clue => puzzle.clues.has(clue)) and draft.labels == puzzle.labels
   expect not is_easy or difficulties(puzzle).all(step => step is :plain)

@@ -3,7 +3,7 @@ import ./maker { make }
 import ./pile { Pile, Print, Sheet }
 import ./samples { mid_walk, spanning, square }
 
-fn fair(pile: Pile) -> Puzzle { Puzzle.of(pile) else panic("it was refused") }
+fn fair(pile: Pile) -> Puzzle { Puzzle.finished(pile) else panic("it was refused") }
 
 fn place(puzzle: Puzzle, level: Level? = none) -> Point? {
   covered = try add_sticker(puzzle, level, 34)

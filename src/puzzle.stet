@@ -1,5 +1,5 @@
 // A pile that is fair to ask about. Only this module can make one, and the pages draw nothing else.
-import ./evidence { Berth, Clue, avoids_sticker, gather }
+import ./evidence { Clue, Status, avoids_sticker, gather }
 import ./geometry { distance }
 import ./labels { Label, has_room, place_labels, still_fit }
 import ./order { fits, is_arrangement, is_chain, is_only_order, no_other_order_fits }
@@ -11,11 +11,11 @@ pub type Puzzle {
   pub readonly pile: Pile,
   pub readonly view: View,
   pub readonly labels: List<Label>,
-  pub readonly berth: Berth,
+  pub readonly status: Status,
   pub readonly clues: List<Clue>,
   pub readonly answer: List<Event>,
 }
-  claim is_read_from(@pile, @view, @labels, @berth, @clues)
+  claim is_read_from(@pile, @view, @labels, @status, @clues)
   claim is_chain(@answer, @clues)
   claim is_history(@answer, @pile)
   claim @labels.size == @view.sheets.size
@@ -39,11 +39,11 @@ spec fn is_read_from(
   pile: Pile,
   view: View,
   labels: [Label],
-  berth: Berth,
+  status: Status,
   clues: List<Clue>,
 ) -> Bool {
   opaque
-  identical(view, View(pile, view.sticker)) and identical(clues, gather(view, labels, berth))
+  identical(view, View(pile, view.sticker)) and identical(clues, gather(view, labels, status))
 }
 
 // The search also holds puzzles that are half built, and the cat may not have walked in those.
@@ -53,18 +53,24 @@ pub spec fn cat_walks_partway(answer: [Event]) -> Bool {
     and answer[answer.size - 1] != Event.cat
 }
 
+// Returns the puzzle as the search sees it, which may be half built.
+pub fn Puzzle.draft(pile: Pile) -> Puzzle? { Puzzle.of(pile, :draft) }
+
+// Returns the puzzle as a reader sees it.
+pub fn Puzzle.finished(pile: Pile) -> Puzzle? { Puzzle.of(pile, :finished) }
+
 // Returns none if a sheet has no room for its label, or what shows leaves the order in doubt.
-pub fn Puzzle.of(pile: Pile, berth: Berth = :ink) -> Puzzle? {
+fn Puzzle.of(pile: Pile, status: Status) -> Puzzle? {
   claim if result is some(puzzle) {
-    identical(puzzle.pile, pile) and puzzle.answer == pile.events() and puzzle.berth == berth
+    identical(puzzle.pile, pile) and puzzle.answer == pile.events() and puzzle.status == status
   }
 
   view = View(pile)
   labels = try place_labels(view)
-  clues = gather(view, labels, berth)
+  clues = gather(view, labels, status)
   answer = pile.events()
   if not is_only_order(answer, clues) { return none }
-  Puzzle { pile, view, labels, berth, clues, answer }
+  Puzzle { pile, view, labels, status, clues, answer }
 }
 
 // `covered` has the sticker, and the same pile, labels and answer as `bare`.
@@ -73,7 +79,7 @@ pub spec fn is_under(covered: Puzzle, bare: Puzzle, sticker: Sticker) -> Bool {
     and identical(covered.pile, bare.pile)
     and identical(covered.labels, bare.labels)
     and covered.answer == bare.answer
-    and covered.berth == bare.berth
+    and covered.status == bare.status
 }
 
 // Returns the puzzle that's left showing around a sticker, with its labels where they were. Returns
@@ -83,7 +89,7 @@ pub fn Puzzle.under(self, sticker: Sticker) -> Puzzle? {
 
   view = View(@pile, sticker)
   if not still_fit(view, @labels) { return none }
-  clues = gather(view, @labels, @berth)
+  clues = gather(view, @labels, @status)
   if not is_only_order(@answer, clues) { return none }
   Puzzle { ..self, view, clues }
 }

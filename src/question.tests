@@ -32,7 +32,9 @@ test "the third hint shows a sheet over part of a print, and says that the cat c
   expect says(:print_under) == "A sheet over a print? Smudge came first."
 }
 
-fn sample_page() -> Text { page(Puzzle.of(sandwich()) else panic("it was refused"), 1) }
+fn sample_page() -> Text {
+  page(Puzzle.finished(sandwich()) else panic("it was refused"), 1)
+}
 
 test "the page has each hint's words beside its own picture" {
   hint = each(Hint.all)

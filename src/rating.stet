@@ -37,7 +37,7 @@ pub spec fn has_level(puzzle: Puzzle, level: Level?) -> Bool {
 // Pages may be marked with a level if the reader's clues give the puzzle that level. But a medium
 // one may be really easy, since the search overlooks some clues, and it may be in print already.
 pub spec fn can_be_marked(puzzle: Puzzle, level: Level?) -> Bool {
-  puzzle.berth is :ink
+  puzzle.status is :finished
     and (has_level(puzzle, level) or (level == Level.medium and level_of(puzzle) is :easy))
 }
 

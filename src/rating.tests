@@ -4,7 +4,7 @@ import ./samples { cut_lower, cut_upper, mid_walk, spanning, square, with_print,
 
 const large = spanning('A', 30.0, 30.0, 110.0, 110.0)
 
-fn fair(pile: Pile) -> Puzzle { Puzzle.of(pile) else panic("it was refused") }
+fn fair(pile: Pile) -> Puzzle { Puzzle.finished(pile) else panic("it was refused") }
 
 fn first_step(pile: Pile) -> Str { difficulties(fair(pile))[0].name }
 
