@@ -7,8 +7,9 @@ import ./layout { centered, document, draw_cat, foot, line, margin, page_width, 
 import ./order { is_shown }
 import ./picture { draw_desk, draw_label, draw_labels, letter_size, polygons_path }
 import ./pile { Event, desk, desk_height, desk_width }
-import ./puzzle { Puzzle, cat_walks_partway }
-import ./rating { Level, can_be_marked, difficulties, plain_clues, scraps_at }
+import ./puzzle { Puzzle }
+import ./rating { Level, difficulties, plain_clues, scraps_at }
+import ./ready { ReadyToPrint }
 import ./ring { draw_ring, highlight, ring_radius }
 
 const badge_radius = 4.2
@@ -24,9 +25,8 @@ const gutter = 4.0
 // This is 6 points, with a little over for rounding.
 const min_letter_size = 2.125
 
-pub fn page(puzzle: Puzzle, seed: u64, level: Level? = none) -> Text {
-  proved require cat_walks_partway(puzzle.answer), can_be_marked(puzzle, level)
-
+pub fn page(ready: ReadyToPrint) -> Text {
+  ReadyToPrint { puzzle, seed, level } = ready
   steps = reasons(puzzle, level)
   ringed: Html = "{draw_desk(puzzle.pile, [])}{draw_rings(puzzle, steps)}"
   body: Html = """

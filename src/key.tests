@@ -4,14 +4,14 @@ import ./goal { SheetCount }
 import ./maker { make }
 import ./pile { Pile, Print }
 import ./probe { clean_paper }
-import ./samples { cut_lower, cut_upper, mid_walk, sandwich, square, without_cat }
+import ./samples { cut_lower, cut_upper, mid_walk, ready_sandwich, sandwich, square, without_cat }
 
 fn sample() -> Puzzle { Puzzle.finished(sandwich()) else panic("it was refused") }
 
 test "the key gives the order, and a reason for each step" {
   expect answer_line(sample()) == "A, Smudge, B"
   expect reasons(sample()).map(explain) == ["Smudge left a print on A.", "B hides part of a print."]
-  expect page(sample(), 1).count("class=\"stage\"") == 3
+  expect page(ready_sandwich()).count("class=\"stage\"") == 3
 }
 
 test "an overlap's sentence names the upper sheet first" {
@@ -107,7 +107,9 @@ test "each stage shows only what has happened by then" {
   expect stages.map(stage => stage.contains("#spill")) == [false, true, true]
 }
 
-fn made(seed: u64, count: SheetCount) -> Puzzle { make(seed, count) else panic("no puzzle") }
+fn made(seed: u64, count: SheetCount) -> Puzzle {
+  make(seed, count)?.puzzle else panic("no puzzle")
+}
 
 test "no step rests on the splash beside the puddle" {
   set_time_limit(120s)

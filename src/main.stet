@@ -4,9 +4,9 @@ import ./goal { SheetCount }
 import ./key
 import ./maker
 import ./placement
-import ./puzzle { Puzzle, cat_walks_partway }
 import ./question
-import ./rating { Level, can_be_marked, has_level, level_of }
+import ./rating { Level, has_level, level_of }
+import ./ready { ReadyToPrint }
 import ./report
 import ./saving { Page }
 import ./sticker { PageNumber }
@@ -57,82 +57,74 @@ fn is_standard_output(file: Path?) -> Bool {
 }
 
 // Only this page knows of the sticker, so it can't change the key or the report.
-fn puzzle_page(puzzle: Puzzle, seed: u64, options: Options) -> Text {
-  proved require cat_walks_partway(puzzle.answer), can_be_marked(puzzle, options.level)
-
-  number = options.answer_page else return question.page(puzzle, seed, options.level)
-  covered = placement.add_sticker(puzzle, options.level, number) else fail Clash.no_room_for_sticker
-  question.page(covered, seed, options.level)
+fn puzzle_page(ready: ReadyToPrint, options: Options) -> Text {
+  number = options.answer_page else return question.page(ready)
+  covered =
+    placement.add_sticker(ready.puzzle, ready.level, number) else fail Clash.no_room_for_sticker
+  question.page(ReadyToPrint(covered, ready.seed, ready.level))
 }
 
-fn write_pages(puzzle: Puzzle, seed: u64, options: Options) {
-  proved require cat_walks_partway(puzzle.answer), can_be_marked(puzzle, options.level)
-
+fn write_pages(ready: ReadyToPrint, options: Options) {
   var pages = List<Page>()
   if options.out is not none or not options.rate {
-    pages.push(Page {
-      name: "puzzle",
-      path: options.out?.path(),
-      svg: puzzle_page(puzzle, seed, options),
-    })
+    pages.push(Page { name: "puzzle", path: options.out?.path(), svg: puzzle_page(ready, options) })
   }
 
   if options.key is some(file) {
-    pages.push(Page { name: "key", path: file.path(), svg: key.page(puzzle, seed, options.level) })
+    pages.push(Page { name: "key", path: file.path(), svg: key.page(ready) })
   }
 
   saving.write(pages) catch saving.SamePlace(_) { fail Clash.key_over_puzzle }
 }
 
-fn write_all(puzzle: Puzzle, seed: u64, options: Options) {
-  proved require cat_walks_partway(puzzle.answer), can_be_marked(puzzle, options.level)
-
+fn write_all(ready: ReadyToPrint, options: Options) {
   if options.rate
       and (is_standard_output(options.out?.path()) or is_standard_output(options.key?.path())) {
     fail Clash.page_over_report
   }
 
-  write_pages(puzzle, seed, options)
-  if options.rate {
-    io.with_stdout(add => add(report.text(puzzle, seed, options.level)))
-  }
+  write_pages(ready, options)
+  if options.rate { io.with_stdout(add => add(report.text(ready))) }
 }
 
 // Returns the seed and its puzzle. A seed that's picked here never gives the wrong level.
-fn choose(options: Options, count: SheetCount) -> (u64, Puzzle?) {
-  claim if result.1 is some(puzzle) { options.seed is not none or has_level(puzzle, options.level) }
+fn choose(options: Options, count: SheetCount) -> (u64, ReadyToPrint?) {
+  claim if result.1 is some(ready) { ready.level == options.level }
+  claim if result.1 is some(ready) {
+    options.seed is not none or has_level(ready.puzzle, ready.level)
+  }
 
   if options.seed is some(seed) { return (seed, maker.make(seed, count, options.level)) }
   loop {
     // A random seed is kept short, since it's read back from the foot of the page.
     seed = u64(Random.below(1_000_000))
-    puzzle = maker.make(seed, count, options.level) else return (seed, none)
-    if options.level is none or options.level == level_of(puzzle) { return (seed, puzzle) }
+    ready = maker.make(seed, count, options.level) else return (seed, none)
+    if options.level is none or options.level == level_of(ready.puzzle) { return (seed, ready) }
   }
 }
 
-fn warn_of_level(puzzle: Puzzle, seed: u64, asked: Level) {
-  really = level_of(puzzle)
-  Log.line("papers: puzzle {seed} is really {really}, so try another seed for a {asked} one")
+fn warn_of_level(ready: ReadyToPrint, asked: Level) {
+  really = level_of(ready.puzzle)
+  Log.line("papers: puzzle {ready.seed} is really {really}, so try another seed for a {asked} one")
 }
 
 fn main() -> u8 {
   // Nothing is written at the wrong level without a warning.
-  claim before write_all(puzzle, _, asked) {
-    has_level(puzzle, asked.level) or warn_of_level called
+  claim before write_all(ready, asked) {
+    ready.level == asked.level and (has_level(ready.puzzle, asked.level) or warn_of_level called)
   }
 
   options = cli.read<Options>("papers") catch e { return cli.report(e) }
   count = sheet_count(options) catch e { return cli.report(e) }
 
   (seed, made) = choose(options, count)
-  puzzle =
+  ready =
     made else return io.report(1, "papers: found no fair pile for seed {seed}, so try another")
-  if options.level is some(asked) and asked != level_of(puzzle) {
-    warn_of_level(puzzle, seed, asked)
+  if options.level is some(asked) and asked != level_of(ready.puzzle) {
+    warn_of_level(ready, asked)
   }
 
-  write_all(puzzle, seed, options) catch e {
+  write_all(ready, options) catch e {
     is_cut_off = e is saving.Unsaved(unsaved) and unsaved.is_output_closed
     return io.report(if is_cut_off { 141 } else { 1 }, "papers: {e}")
   }

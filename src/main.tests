@@ -1,5 +1,5 @@
 import server/scenarios { CommandResult, main_host, read_file, run_command, write_file }
-import ./samples { sandwich }
+import ./samples { ready_sandwich }
 
 fn with_tool(scene: fn()) { scenarios.run(main, autostart: false, scene) }
 
@@ -353,8 +353,7 @@ test "the help describes the sticker" with scenarios {
 // it has just one print.
 fn main_with_sandwich() -> u8 {
   options = cli.read<Options>("papers") catch e { return cli.report(e) }
-  puzzle = Puzzle.finished(sandwich()) else panic("it was refused")
-  write_all(puzzle, 1, options) catch e { return io.report(1, "papers: {e}") }
+  write_all(ready_sandwich(), options) catch e { return io.report(1, "papers: {e}") }
 
   0
 }

@@ -4,8 +4,9 @@ import random { Rng }
 import ./geometry { Point, heading, point, total_area }
 import ./goal { Goal, SheetCount }
 import ./pile { Event, Pattern, Pile, Sheet, desk, desk_height, desk_width, print_radius }
-import ./puzzle { Puzzle, cat_walks_partway }
-import ./rating { Level, can_be_marked, has_level, level_of }
+import ./puzzle { Puzzle }
+import ./rating { Level, has_level, level_of }
+import ./ready { ReadyToPrint, can_be_offered_as }
 import ./trail { choose_spill, min_whole_prints, spill_radius, walk }
 import ./view { uncovered }
 
@@ -51,14 +52,15 @@ spec fn needs_trail(pile: Pile) -> Bool {
 }
 
 // Returns none if every pile reaches a dead end.
-pub fn make(seed: u64, count: SheetCount, level: Level? = none) -> Puzzle? {
-  claim if result is some(puzzle) { has_own_looks(puzzle.pile.sheets, count) }
-  claim if result is some(puzzle) { can_be_marked(puzzle, level) }
-  claim if result is some(puzzle) { cat_walks_partway(puzzle.answer) }
-  claim if result is some(puzzle) { all_lie_well(puzzle.pile) and needs_trail(puzzle.pile) }
+pub fn make(seed: u64, count: SheetCount, level: Level? = none) -> ReadyToPrint? {
+  claim if result is some(made) { made.seed == seed and made.level == level }
+  claim if result is some(made) { has_own_looks(made.puzzle.pile.sheets, count) }
+  claim if result is some(made) {
+    all_lie_well(made.puzzle.pile) and needs_trail(made.puzzle.pile)
+  }
 
   // At least a third of the sheets, rounded down, fall on each side of the walk.
-  claim if result is some(puzzle) {
+  claim if result?.puzzle is some(puzzle) {
     puzzle.answer.size == count + 1
       and puzzle.answer[puzzle.pile.cat_turn] == Event.cat
       and count / 3 <= puzzle.pile.cat_turn <= count - count / 3
@@ -71,7 +73,9 @@ pub fn make(seed: u64, count: SheetCount, level: Level? = none) -> Puzzle? {
   margin = max(1, count / 3)
   cat_turn = rng.between(margin, count - margin)
   for _ in 0..max_piles {
-    if build(edit rng, goal, cat_turn) is some(draft) { return finish(draft, level) }
+    if build(edit rng, goal, cat_turn) is some(draft) {
+      return ReadyToPrint(finish(draft, level), seed, level)
+    }
   }
 
   none
@@ -79,7 +83,8 @@ pub fn make(seed: u64, count: SheetCount, level: Level? = none) -> Puzzle? {
 
 // Looks at the pile again as a reader does, which can only add clues.
 fn finish(draft: Puzzle, level: Level?) -> Puzzle {
-  claim can_be_marked(result, level) and identical(result.pile, draft.pile)
+  claim result.status is :finished and identical(result.pile, draft.pile)
+  claim can_be_offered_as(result, level)
 
   puzzle = Puzzle.finished(draft.pile) else panic("more clues can't put the order in doubt")
   asked = level else return puzzle

@@ -3,7 +3,9 @@ import ./probe { around, clearance, covers, do_overlap, is_on_desk }
 import ./rating { difficulties, level_of }
 import ./samples { square, without_cat }
 
-fn made(seed: u64, count: SheetCount) -> Puzzle { make(seed, count) else panic("no puzzle") }
+fn made(seed: u64, count: SheetCount) -> Puzzle {
+  make(seed, count)?.puzzle else panic("no puzzle")
+}
 
 fn describe(sheet: Sheet) -> Text {
   measures = [sheet.center.x, sheet.center.y, sheet.width, sheet.height, sheet.angle.to_degrees()]
@@ -49,7 +51,7 @@ test "every size of every level gives a fair pile with that rating" {
   set_time_limit(600s)
   level = each(Level.all)
   count = each(level.min_sheets..=level.max_sheets)
-  puzzle = make(1, count, level) else panic("no puzzle")
+  puzzle = make(1, count, level)?.puzzle else panic("no puzzle")
   is_really_easy = level is :medium and count == 5
   expect level_of(puzzle) == if is_really_easy { Level.easy } else { level }
   expect puzzle.pile.sheets.size == count
@@ -66,7 +68,7 @@ test "any seed gives a fair pile" (seed: u64, count: SmallCount) {
 
 test "any seed gives an easy pile, and a medium one" (seed: u64, count: SmallCount, is_easy: Bool) {
   set_time_limit(120s)
-  puzzle = make(seed, count, if is_easy { :easy } else { :medium }) else panic("no puzzle")
+  puzzle = make(seed, count, if is_easy { :easy } else { :medium })?.puzzle else panic("no puzzle")
 
   // The search goes by fewer clues than the reader has, so a medium pile may be really easy.
   draft = Puzzle.draft(puzzle.pile) else panic("it was refused")

@@ -68,7 +68,7 @@ test "the sticker moves if the order would still show, but the key or a rating w
     (486, 3, none),  // A step would get harder.
     (162, 5, Level.easy),
   )
-  puzzle = make(seed, count, level) else panic("no puzzle")
+  puzzle = make(seed, count, level)?.puzzle else panic("no puzzle")
   usual = places(puzzle.pile.spill)[0]
   expect puzzle.under(Sticker { page: 1, center: usual }) is not none
   expect place(puzzle, level) is some(center) and center != usual

@@ -1,4 +1,4 @@
-// A pile that is fair to ask about. Only this module can make one, and the pages draw nothing else.
+// A pile whose clues allow just one order. Only this module can make one.
 import ./evidence { Clue, Status, avoids_sticker, gather }
 import ./geometry { distance }
 import ./labels { Label, has_room, place_labels, still_fit }
@@ -44,13 +44,6 @@ spec fn is_read_from(
 ) -> Bool {
   opaque
   identical(view, View(pile, view.sticker)) and identical(clues, gather(view, labels, status))
-}
-
-// The search also holds puzzles that are half built, and the cat may not have walked in those.
-pub spec fn cat_walks_partway(answer: [Event]) -> Bool {
-  answer.count_of(Event.cat) == 1
-    and answer[0] != Event.cat
-    and answer[answer.size - 1] != Event.cat
 }
 
 // Returns the puzzle as the search sees it, which may be half built.

@@ -4,17 +4,16 @@ import ./geometry { Point, point }
 import ./layout { centered, document, draw_cat, foot, line, margin, page_width, placed }
 import ./picture { draw_desk, draw_view, ink, number }
 import ./pile { Pile, Print, Sheet, desk_width }
-import ./puzzle { Puzzle, cat_walks_partway }
-import ./rating { Level, can_be_marked }
+import ./rating { Level }
+import ./ready { ReadyToPrint }
 import ./sticker { Sticker, sticker_radius }
 import ./view { View }
 
 // At this size, the story's longest line stops short of the cat.
 const story_size = 3.5
 
-pub fn page(puzzle: Puzzle, seed: u64, level: Level? = none) -> Text {
-  proved require cat_walks_partway(puzzle.answer), can_be_marked(puzzle, level)
-
+pub fn page(ready: ReadyToPrint) -> Text {
+  ReadyToPrint { puzzle, seed, level } = ready
   count = puzzle.pile.sheets.size
   desk_corner = point(margin, 41.0)
   body: Html = """

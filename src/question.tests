@@ -1,6 +1,6 @@
 import ./pile { Event }
 import ./probe { covers, look }
-import ./samples { sandwich }
+import ./samples { ready_sandwich }
 
 fn says(hint: Hint) -> Text { "{hint.seen} {hint.meaning}" }
 
@@ -32,9 +32,7 @@ test "the third hint shows a sheet over part of a print, and says that the cat c
   expect says(:print_under) == "A sheet over a print? Smudge came first."
 }
 
-fn sample_page() -> Text {
-  page(Puzzle.finished(sandwich()) else panic("it was refused"), 1)
-}
+fn sample_page() -> Text { page(ready_sandwich()) }
 
 test "the page has each hint's words beside its own picture" {
   hint = each(Hint.all)

@@ -34,13 +34,6 @@ pub spec fn has_level(puzzle: Puzzle, level: Level?) -> Bool {
   level is none or level == level_of(puzzle)
 }
 
-// Pages may be marked with a level if the reader's clues give the puzzle that level. But a medium
-// one may be really easy, since the search overlooks some clues, and it may be in print already.
-pub spec fn can_be_marked(puzzle: Puzzle, level: Level?) -> Bool {
-  puzzle.status is :finished
-    and (has_level(puzzle, level) or (level == Level.medium and level_of(puzzle) is :easy))
-}
-
 pub fn level_of(puzzle: Puzzle) -> Level {
   claim (result == Level.easy) == every step in difficulties(puzzle) { step == Difficulty.plain }
   claim (result == Level.hard) == (difficulties(puzzle).count_of(Difficulty.tricky) >= 2)

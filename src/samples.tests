@@ -4,6 +4,8 @@ import ./geometry { Point, distance, point }
 import ./labels { Label }
 import ./pile { Pile, Print, Sheet }
 import ./probe { clearance }
+import ./puzzle { Puzzle }
+import ./ready { ReadyToPrint }
 import ./sticker { Sticker }
 
 const spill = point(16.0, 16.0)
@@ -36,6 +38,11 @@ pub fn with_print(sheets: [Sheet], cat_turn: Size, x: F64, y: F64) -> Pile {
 // A, then a print on it, and then B over the print's toes.
 pub fn sandwich() -> Pile {
   with_print([square('A', 50.0, 50.0), square('B', 80.0, 60.0)], 1, 60.0, 55.0)
+}
+
+pub fn ready_sandwich() -> ReadyToPrint {
+  puzzle = Puzzle.finished(sandwich()) else panic("it was refused")
+  ReadyToPrint(puzzle, 1, none)
 }
 
 // B has a corner on A, which the tip of C cuts off. That leaves `gap` between the main pieces of A
