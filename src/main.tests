@@ -20,11 +20,16 @@ test "a random puzzle can be made again from the number at its foot" with scenar
   })
 }
 
-test "refuses numbers that are out of range" with scenarios {
+test "refuses numbers that are out of range, and names the option" with scenarios {
+  (arguments, option) = each(
+    ("-n 2", "--sheets"),
+    ("-n 13", "--sheets"),
+    ("--seed -1", "--seed"),
+    ("--seed 18446744073709551616", "--seed"),
+  )
   with_tool(() => {
-    for arguments in ["-n 2", "-n 13", "--seed -1", "--seed 18446744073709551616"] {
-      expect run_command(arguments) is CommandResult { exit_code: 2, stdout: "", .. }
-    }
+    refused = run_command(arguments)
+    expect refused.exit_code == 2 and refused.stdout == "" and refused.stderr.contains(option)
   })
 }
 
@@ -146,6 +151,61 @@ test "rates the owner's cases" with scenarios {
   with_tool(() => { expect run_command(arguments) == CommandResult { stdout } })
 }
 
+test "reports on the largest seed, the smallest hard pile and the largest pile" with scenarios {
+  set_time_limit(120s)
+  (arguments, stdout) = each(
+    (
+      "--seed 18446744073709551615 -n 3 --rate",
+      """
+        Puzzle 18446744073709551615, with 3 sheets
+        Answer: B, Smudge, C, A
+        2. Smudge: plain
+        3. C: plain
+        4. A: plain
+        Rating: easy
+
+        """,
+    ),
+    (
+      "--seed 2 --sheets 6 --level hard --rate",
+      """
+        Puzzle 2, with 6 sheets, hard
+        Answer: C, D, A, Smudge, F, B, E
+        2. D: tricky
+        3. A: middling
+        4. Smudge: plain
+        5. F: plain
+        6. B: tricky
+        7. E: middling
+        Rating: hard
+
+        """,
+    ),
+    (
+      "--seed 3 --sheets 12 --answer-page 7 --rate",
+      """
+        Puzzle 3, with 12 sheets
+        Answer: K, E, A, D, H, F, Smudge, G, B, I, L, C, J
+        2. E: middling
+        3. A: plain
+        4. D: middling
+        5. H: plain
+        6. F: plain
+        7. Smudge: plain
+        8. G: plain
+        9. B: plain
+        10. I: plain
+        11. L: plain
+        12. C: plain
+        13. J: plain
+        Rating: medium
+
+        """,
+    ),
+  )
+  with_tool(() => { expect run_command(arguments) == CommandResult { stdout } })
+}
+
 test "a corner is rated by the ink that shows near it" with scenarios {
   set_time_limit(120s)
   (arguments, stdout) = each(
@@ -221,6 +281,19 @@ test "a medium seed that's really easy is still made, with a warning" with scena
       == CommandResult { stdout, stderr }
     expect read_file("puzzle.svg")?.count(">Level: medium<") == 1
     expect read_file("key.svg")?.count(" sheets, medium<") == 1
+  })
+}
+
+test "the warning comes first, even if the pages then can't be saved" with scenarios {
+  set_time_limit(120s)
+  stderr = """
+    papers: puzzle 1 is really easy, so try another seed for a medium one
+    papers: "missing/key.svg": no such file or folder
+
+    """
+  with_tool(() => {
+    expect run_command("--seed 1 -n 5 --level medium --key missing/key.svg")
+      == CommandResult { exit_code: 1, stderr }
   })
 }
 

@@ -54,11 +54,18 @@ def check_streams(puzzle, answers):
             assert [Path(name, file).read_bytes() for file in "pk"] == [puzzle, answers], script
 
 
+def check_page_over_report():
+    done = subprocess.run([*COMMAND, "--rate", "--key", "/dev/stdout"], capture_output=True, text=True)
+    message = "papers: nothing was written, since a page would go to the same file as the report\n"
+    assert (done.returncode, done.stdout, done.stderr) == (1, "", message), done
+
+
 if __name__ == "__main__":
     _, _, pages = run("a.svg", "b.svg", PIPE, False)
     puzzle, answers = pages["a.svg"], pages["b.svg"]
     assert b">Papers on the Desk<" in puzzle and b">How the mess was made<" in answers
     check_streams(puzzle, answers)
+    check_page_over_report()
 
     wrong = []
     for case in itertools.product([None, *NAMES], NAMES, [PIPE, "a.svg", "c.svg"], [False, True]):
