@@ -42,25 +42,18 @@ fn sheet_count(options: Options) -> SheetCount {
   )
 }
 
-table Clash           | message: LogLine {
-  key_over_puzzle     | "the key wasn't saved, since it would go to the same file as the puzzle"
-  page_over_report    | "nothing was written, since a page would go to the same file as the report"
-  no_room_for_sticker | "nothing was written, since the sticker has no fair place, so try another seed"
-}
+type NoRoomForSticker {}
 
-Clash is Shown {
-  fn text(self) -> LogLine { @message }
-}
-
-fn is_standard_output(file: Path?) -> Bool {
-  file is some(path) and io.is_same_file("/dev/stdout", path)
+NoRoomForSticker is Shown {
+  fn text(self) -> LogLine {
+    "nothing was written, since the sticker has no fair place, so try another seed"
+  }
 }
 
 // Only this page knows of the sticker, so it can't change the key or the report.
 fn puzzle_page(ready: ReadyToPrint, options: Options) -> Text {
   number = options.answer_page else return question.page(ready)
-  covered =
-    placement.add_sticker(ready.puzzle, ready.level, number) else fail Clash.no_room_for_sticker
+  covered = placement.add_sticker(ready.puzzle, ready.level, number) else fail NoRoomForSticker {}
   question.page(ReadyToPrint(covered, ready.seed, ready.level))
 }
 
@@ -74,13 +67,12 @@ fn write_pages(ready: ReadyToPrint, options: Options) {
     pages.push(Page { name: "key", path: file.path(), svg: key.page(ready) })
   }
 
-  saving.write(pages) catch saving.SamePlace(_) { fail Clash.key_over_puzzle }
+  saving.write(pages)
 }
 
 fn write_all(ready: ReadyToPrint, options: Options) {
-  if options.rate
-      and (is_standard_output(options.out?.path()) or is_standard_output(options.key?.path())) {
-    fail Clash.page_over_report
+  if options.rate {
+    saving.keep_clear_of_report([options.out, options.key].filter_map(file => file?.path()))
   }
 
   write_pages(ready, options)

@@ -7,8 +7,15 @@ import system
 // A page with no path is printed.
 pub data Page { name: Text, path: Path?, svg: Text }
 
-// The pages would go to one place, so only the first was written.
-pub data SamePlace {}
+// Two things would go to the same file or stream.
+pub table Clash    | message: LogLine {
+  key_over_puzzle  | "the key wasn't saved, since it would go to the same file as the puzzle"
+  page_over_report | "nothing was written, since a page would go to the same file as the report"
+}
+
+Clash is Shown {
+  fn text(self) -> LogLine { @message }
+}
 
 // `stuck` names each page that was written, perhaps in part, and can't be taken back.
 pub data Unsaved { cause: io.Error, stuck: List<Text>, is_output_closed: Bool }
@@ -21,12 +28,18 @@ Unsaved is Shown {
   }
 }
 
-// Pages are sent in this order. So no file is replaced while a stream waits for its reader, and
-// nothing is printed until the other page is saved.
 type Route =
   | stream  // a pipe, a device or a descriptor
-  | file
+  | file(Path)
   | standard_output
+
+// No file is replaced while a stream waits for its reader, and nothing is printed until the other
+// page is saved.
+table sending_order(route: Route) -> Int {
+  :stream          => 1
+  :file(_)         => 2
+  :standard_output => 3
+}
 
 // `before` is what the name led to at first. `old_file` keeps that readable once it's replaced.
 type Delivery {
@@ -37,17 +50,31 @@ type Delivery {
   is_sent: Bool = false,
 }
 
+// The report is printed, so no page may go to standard output with it.
+pub fn keep_clear_of_report(paths: [Path]) {
+  if paths.any(is_standard_output) { fail Clash.page_over_report }
+}
+
+// Writes the puzzle, the key, or both in that order. If they'd go to one place, the puzzle is kept.
 pub fn write(pages: [Page]) {
-  if pages is [first, second] and share_a_place(first, second) {
-    write_apart([first])
-    fail SamePlace {}
+  require pages.size <= 2
+
+  if pages is [puzzle, key] and share_a_place(puzzle, key) {
+    write_apart([puzzle])
+    fail Clash.key_over_puzzle
   }
 
   write_apart(pages)
 }
 
+fn is_standard_output(path: Path) -> Bool { io.is_same_file("/dev/stdout", path) }
+
 fn share_a_place(a: Page, b: Page) -> Bool {
-  io.is_same_file(a.path else "/dev/stdout", b.path else "/dev/stdout")
+  match (a.path, b.path) {
+    (some(one), some(other)) => io.is_same_file(one, other)
+    (some(path), none) | (none, some(path)) => is_standard_output(path)
+    (none, none) => true
+  }
 }
 
 fn write_apart(pages: [Page]) {
@@ -57,10 +84,13 @@ fn write_apart(pages: [Page]) {
   }
 
   var deliveries = pages.map(prepare)
-  deliveries.sort_by(delivery => Int(delivery.route))
-  deliver(edit deliveries) catch io.Error(cause) {
-    stuck =
-      deliveries.filter_map(sent => if is_taken_back(sent) { none } else { copy sent.page.name })
+  deliveries.sort_by(delivery => sending_order(delivery.route))
+  send_in_order(edit deliveries) catch io.Error(cause) {
+    var stuck = List<Text>()
+    for delivery in deliveries {
+      if not take_back(delivery) { stuck.push(delivery.page.name) }
+    }
+
     is_printing = deliveries.any(sent => sent.is_sent and sent.route is :standard_output)
     fail Unsaved { cause, stuck, is_output_closed: is_printing and cause.reason is :closed }
   }
@@ -68,19 +98,19 @@ fn write_apart(pages: [Page]) {
 
 fn route_to(place: Path?) -> Route {
   path = place else return :standard_output
-  if io.is_same_file("/dev/stdout", path) { return :standard_output }
+  if is_standard_output(path) { return :standard_output }
   if io.is_same_file("/dev/stderr", path) or path.display().starts_with("/dev/fd/") {
     return :stream
   }
 
-  if (io.stat(path)?.kind else :file) is :file | :folder { :file } else { :stream }
+  if (io.stat(path)?.kind else :file) is :file | :folder { :file(path) } else { :stream }
 }
 
 fn prepare(page: Page) -> Delivery {
   route = route_to(page.path)
   path = page.path else return Delivery { page, route, before: none, old_file: none }
   before = io.stat(path)
-  old_file = if route is :file and before is not none {
+  old_file = if route is :file(_) and before is not none {
     some(io.open(path)) catch io.Error { reason: :denied, .. } { none }
   } else {
     none
@@ -89,29 +119,35 @@ fn prepare(page: Page) -> Delivery {
   Delivery { page, route, before, old_file }
 }
 
-// Sends the pages in order. But first, each that goes to a file is written in full beside it, so
-// that only a rename is left to fail.
-fn deliver(edit deliveries: [Delivery]) fails io.Error | SamePlace {
-  if deliveries.is_empty() { return }
-  last = deliveries.size - 1
-  page = copy deliveries[last].page
-  if deliveries[last].route is :file and page.path is some(path) {
-    return file_changes.save_by_writer(path, draft => {
-      draft.add(page.svg)
-      draft.sync()
-      deliver(edit deliveries[..last])
-
-      // Saving a page may create the file that two names share.
-      if deliveries[..last].any(sent => share_a_place(sent.page, page)) { fail SamePlace {} }
-      deliveries[last].is_sent = true
-    })
+fn send_in_order(edit deliveries: [Delivery]) {
+  if deliveries is [_, second] and second.route is :file(path) {
+    return send_then_save(edit deliveries[0], edit deliveries[1], path)
   }
 
-  deliver(edit deliveries[..last])
-  send(edit deliveries[last])
+  for edit delivery in deliveries { send(edit delivery) }
+}
+
+// The second page is written in full beside its file before the first is sent. So once the first
+// has gone, only a rename is left to fail.
+fn send_then_save(edit first: Delivery, edit second: Delivery, second_file: Path) {
+  file_changes.save_by_writer(second_file, writer => {
+    write_in_full(edit writer, second.page)
+    send(edit first)
+
+    // Saving the first page may have created the file that two names share.
+    if share_a_place(first.page, second.page) { fail Clash.key_over_puzzle }
+    second.is_sent = true  // The file is replaced as soon as this returns.
+  })
 }
 
 fn send(edit delivery: Delivery) {
+  if delivery.route is :file(path) {
+    return file_changes.save_by_writer(path, writer => {
+      write_in_full(edit writer, delivery.page)
+      delivery.is_sent = true
+    })
+  }
+
   // Any other way of printing would end the program at a closed pipe, without a word.
   if delivery.route is :standard_output and delivery.before?.kind != system.FileKind.file {
     delivery.is_sent = true
@@ -124,20 +160,26 @@ fn send(edit delivery: Delivery) {
   })
 }
 
-// Returns whether the page's place is now as it was.
-fn is_taken_back(delivery: Delivery) -> Bool {
-  if not delivery.is_sent { return true }
-  (:file, some(path)) = (delivery.route, delivery.page.path) else return false
-  restore(path, delivery) catch _ { false }
+fn write_in_full(edit writer: file_changes.Writer, page: Page) {
+  writer.add(page.svg)
+  writer.sync()
 }
 
-fn restore(path: Path, delivery: Delivery) -> Bool {
-  if io.stat(path) == delivery.before { return true }
+// Returns whether the page's place is now as it was.
+fn take_back(delivery: Delivery) -> Bool {
+  if not delivery.is_sent { return true }
+  :file(path) = delivery.route else return false
+  restore(path, delivery) catch _ { return false }
+
+  true
+}
+
+// Puts a file back as it was, or fails.
+fn restore(path: Path, delivery: Delivery) {
+  if io.stat(path) == delivery.before { return }
   match delivery.old_file {
     some(file) => io.save(path, file.read_all())
     none if delivery.before is none => io.remove(file_details.resolve_link(path))
-    none => return false  // We may write the old file, but not read it.
+    none => fail io.error(path, :denied)  // We may write the old file, but not read it.
   }
-
-  true
 }
