@@ -1,4 +1,4 @@
-fn is_near(a: F64, b: F64) -> Bool { (a - b).abs() < 1e-6 }
+pub fn is_near(a: F64, b: F64) -> Bool { (a - b).abs() < 1e-6 }
 
 fn square(x: F64, y: F64, side: F64) -> Polygon { rectangle(point(x, y), side, side) }
 

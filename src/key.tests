@@ -1,12 +1,12 @@
 import random
 import ./geometry { rectangle, total_area }
-import ./goal { SheetCount }
-import ./maker { make }
 import ./pile { Pile, Print }
 import ./probe { clean_paper }
-import ./samples { cut_lower, cut_upper, mid_walk, ready_sandwich, sandwich, square, without_cat }
+import ./samples {
+  cut_lower, cut_upper, fair, made, mid_walk, ready_sandwich, sandwich, square, without_cat,
+}
 
-fn sample() -> Puzzle { Puzzle.finished(sandwich()) else panic("it was refused") }
+fn sample() -> Puzzle { fair(sandwich()) }
 
 test "the key gives the order, and a reason for each step" {
   expect answer_line(sample()) == "A, Smudge, B"
@@ -19,8 +19,7 @@ test "an overlap's sentence names the upper sheet first" {
     (square('A', 80.0, 80.0), "A has a corner on top of B."),
     (square('A', 95.0, 65.0, 60.0, degrees: 20.0), "A lies across the edge of B."),
   )
-  puzzle =
-    Puzzle.finished(without_cat([square('B', 50.0, 50.0), upper])) else panic("it was refused")
+  puzzle = fair(without_cat([square('B', 50.0, 50.0), upper]))
   expect reasons(puzzle).map(explain) == [sentence]
 }
 
@@ -28,7 +27,7 @@ test "an overlap's sentence names the upper sheet first" {
 fn ringed_of(centers: [Point]) -> Point {
   prints = mid_walk(centers.map(center => Print { center, angle: 0.0 }))
   pile = Pile { ..without_cat([square('A', 70.0, 70.0, 80.0)]), prints }
-  reasons(Puzzle.finished(pile) else panic("it was refused"))[0].at
+  reasons(fair(pile))[0].at
 }
 
 test "the key rings a whole print, and not the toes that reached the sheet first" {
@@ -70,7 +69,7 @@ test "of the prints that a sheet hides part of, the key rings the earliest" {
     prints: mid_walk(prints),
   }
 
-  puzzle = Puzzle.finished(pile) else panic("it was refused")
+  puzzle = fair(pile)
   expect puzzle.clues.size == 2 and reasons(puzzle)[0].at == prints[0].center
 }
 
@@ -79,8 +78,7 @@ test "with a level, the key rings the earliest plain print, on a sheet or under 
   (cat_turn, y) = each((0, 40.0), (1, 47.0))
   var prints = [150.0, 55.0, 35.0].map(x => Print { center: point(x, y), angle: -1.57 })
   prints.push(Print { center: point(160.0, 120.0), angle: 0.0 })  // B hides its heel.
-  puzzle = Puzzle.finished(Pile { ..cut_lower(), cat_turn, prints: mid_walk(prints) })
-    else panic("it was refused")
+  puzzle = fair(Pile { ..cut_lower(), cat_turn, prints: mid_walk(prints) })
   expect reasons(puzzle)[0].at == prints[0].center
   expect reasons(puzzle, each(Level.all))[0].at == prints[1].center
 }
@@ -91,7 +89,7 @@ test "only a hard key names a scrap, and only for a tricky step" {
     (cut_upper(3.1), "Look for a scrap of B."),
     (cut_upper(2.9), ""),
   )
-  puzzle = Puzzle.finished(pile) else panic("it was refused")
+  puzzle = fair(pile)
   steps = reasons(puzzle, :hard)
   level = each(Level.all)
   rows = list_reasons(puzzle, steps, level).map(row => row.text())
@@ -105,10 +103,6 @@ test "each stage shows only what has happened by then" {
   expect stages.map(stage => stage.count("class=\"paper\"")) == [1, 1, 2]
   expect stages.map(stage => stage.count("class=\"label\"")) == [1, 1, 2]
   expect stages.map(stage => stage.contains("#spill")) == [false, true, true]
-}
-
-fn made(seed: u64, count: SheetCount) -> Puzzle {
-  make(seed, count)?.puzzle else panic("no puzzle")
 }
 
 test "no step rests on the splash beside the puddle" {

@@ -1,11 +1,7 @@
 import ./pile { Print }
 import ./probe { around, clearance, covers, do_overlap, is_on_desk }
 import ./rating { difficulties, level_of }
-import ./samples { square, without_cat }
-
-fn made(seed: u64, count: SheetCount) -> Puzzle {
-  make(seed, count)?.puzzle else panic("no puzzle")
-}
+import ./samples { made, square, without_cat }
 
 fn describe(sheet: Sheet) -> Text {
   measures = [sheet.center.x, sheet.center.y, sheet.width, sheet.height, sheet.angle.to_degrees()]
@@ -51,7 +47,10 @@ test "every size of every level gives a fair pile with that rating" {
   set_time_limit(600s)
   level = each(Level.all)
   count = each(level.min_sheets..=level.max_sheets)
-  puzzle = make(1, count, level)?.puzzle else panic("no puzzle")
+  puzzle = made(1, count, level)
+
+  // Seed 1 with 5 sheets is one of the few medium puzzles that are really easy. Its draft overlooks
+  // a plain corner beside a print.
   is_really_easy = level is :medium and count == 5
   expect level_of(puzzle) == if is_really_easy { Level.easy } else { level }
   expect puzzle.pile.sheets.size == count
@@ -68,7 +67,7 @@ test "any seed gives a fair pile" (seed: u64, count: SmallCount) {
 
 test "any seed gives an easy pile, and a medium one" (seed: u64, count: SmallCount, is_easy: Bool) {
   set_time_limit(120s)
-  puzzle = make(seed, count, if is_easy { :easy } else { :medium })?.puzzle else panic("no puzzle")
+  puzzle = made(seed, count, if is_easy { :easy } else { :medium })
 
   // The search goes by fewer clues than the reader has, so a medium pile may be really easy.
   draft = Puzzle.draft(puzzle.pile) else panic("it was refused")

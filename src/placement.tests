@@ -1,9 +1,6 @@
 import ./goal { SheetCount }
-import ./maker { make }
 import ./pile { Pile, Print, Sheet }
-import ./samples { mid_walk, spanning, square }
-
-fn fair(pile: Pile) -> Puzzle { Puzzle.finished(pile) else panic("it was refused") }
+import ./samples { fair, made, mid_walk, spanning, square }
 
 fn place(puzzle: Puzzle, level: Level? = none) -> Point? {
   covered = try add_sticker(puzzle, level, 34)
@@ -68,7 +65,7 @@ test "the sticker moves if the order would still show, but the key or a rating w
     (486, 3, none),  // A step would get harder.
     (162, 5, Level.easy),
   )
-  puzzle = make(seed, count, level)?.puzzle else panic("no puzzle")
+  puzzle = made(seed, count, level)
   usual = places(puzzle.pile.spill)[0]
   expect puzzle.under(Sticker { page: 1, center: usual }) is not none
   expect place(puzzle, level) is some(center) and center != usual

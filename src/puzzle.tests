@@ -1,8 +1,8 @@
 import ./geometry { point }
-import ./samples { sandwich, spanning, square, sticker_at, with_print, without_cat }
+import ./samples { fair, sandwich, spanning, square, sticker_at, with_print, without_cat }
 
 test "a print between two sheets makes a puzzle" {
-  puzzle = Puzzle.finished(sandwich()) else panic("it was refused")
+  puzzle = fair(sandwich())
   expect puzzle.answer == [:sheet('A'), :cat, :sheet('B')]
 }
 
@@ -21,8 +21,6 @@ test "a pile is refused if its order is plain but a label doesn't fit" {
   expect is_only_order(pile.events(), gather(View(pile), [], :finished))
   expect Puzzle.finished(pile) is none
 }
-
-fn fair(pile: Pile) -> Puzzle { Puzzle.finished(pile) else panic("it was refused") }
 
 test "a sticker has to leave 2.5 mm around a label" {
   puzzle = fair(without_cat([square('A', 50.0, 50.0)]))

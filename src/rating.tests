@@ -1,10 +1,8 @@
 import ./geometry { point }
 import ./pile { Pile, Print }
-import ./samples { cut_lower, cut_upper, mid_walk, spanning, square, with_print, without_cat }
+import ./samples { cut_lower, cut_upper, fair, mid_walk, spanning, square, with_print, without_cat }
 
 const large = spanning('A', 30.0, 30.0, 110.0, 110.0)
-
-fn fair(pile: Pile) -> Puzzle { Puzzle.finished(pile) else panic("it was refused") }
 
 fn first_step(pile: Pile) -> Str { difficulties(fair(pile))[0].name }
 

@@ -1,12 +1,10 @@
 import random
-import ./geometry { heading, point, rectangle }
+import ./geometry { heading, is_near, point, rectangle }
 import ./view { uncovered }
 
 fn between(left: F64, top: F64, right: F64, bottom: F64) -> Polygon {
   rectangle(point(left + right, top + bottom) / 2.0, right - left, bottom - top)
 }
-
-fn is_near(a: F64, b: F64) -> Bool { (a - b).abs() < 1e-6 }
 
 const paper = between(0.0, 0.0, 10.0, 10.0)
 

@@ -1,14 +1,23 @@
-// Hand-made and random piles for the tests.
+// Hand-made and random piles for the tests, and the puzzles that they and seeds make.
 import random
 import ./geometry { Point, distance, point }
+import ./goal { SheetCount }
 import ./labels { Label }
+import ./maker { make }
 import ./pile { Pile, Print, Sheet }
 import ./probe { clearance }
 import ./puzzle { Puzzle }
+import ./rating { Level }
 import ./ready { ReadyToPrint }
 import ./sticker { Sticker }
 
 const spill = point(16.0, 16.0)
+
+pub fn fair(pile: Pile) -> Puzzle { Puzzle.finished(pile) else panic("it was refused") }
+
+pub fn made(seed: u64, count: SheetCount, level: Level? = none) -> Puzzle {
+  make(seed, count, level)?.puzzle else panic("no puzzle")
+}
 
 pub fn square(letter: Char, x: F64, y: F64, side: F64 = 40.0, degrees: F64 = 0.0) -> Sheet {
   angle = degrees.to_radians()
@@ -40,10 +49,7 @@ pub fn sandwich() -> Pile {
   with_print([square('A', 50.0, 50.0), square('B', 80.0, 60.0)], 1, 60.0, 55.0)
 }
 
-pub fn ready_sandwich() -> ReadyToPrint {
-  puzzle = Puzzle.finished(sandwich()) else panic("it was refused")
-  ReadyToPrint(puzzle, 1, none)
-}
+pub fn ready_sandwich() -> ReadyToPrint { ReadyToPrint(fair(sandwich()), 1, none) }
 
 // B has a corner on A, which the tip of C cuts off. That leaves `gap` between the main pieces of A
 // and B, or a neck if it's negative.
