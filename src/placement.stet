@@ -1,11 +1,11 @@
 // Finds a place for the sticker where it spoils nothing. The pile is finished, and can't make room.
 import ./geometry { Point, distance, point }
-import ./key
 import ./pile { desk_height, desk_width }
 import ./puzzle { Puzzle, is_under }
 import ./rating { Level, difficulties, level_of }
 import ./sticker { PageNumber, Sticker, sticker_radius }
 import ./trail { min_whole_prints, spill_radius }
+import ./wording { explains_alike }
 
 const corner_inset = 22.0
 
@@ -45,7 +45,7 @@ fn fairly_under(puzzle: Puzzle, level: Level?, sticker: Sticker) -> Puzzle? {
   whole_prints = covered.view.prints.count(ink => ink.pieces == ink.print.pads())
   is_fair = whole_prints >= min_whole_prints
     and difficulties(covered) == difficulties(puzzle)
-    and key.explains_alike(covered, puzzle, level)
+    and explains_alike(covered, puzzle, level)
   if is_fair { covered } else { none }
 }
 

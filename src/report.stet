@@ -1,8 +1,8 @@
 // What --rate prints.
-import ./key { answer_line, name }
 import ./layout { foot }
 import ./rating { difficulties, level_of }
 import ./ready { ReadyToPrint }
+import ./wording { answer_line, name }
 
 // The steps have the same numbers as in the key.
 pub fn text(ready: ReadyToPrint) -> Text {
