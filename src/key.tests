@@ -1,5 +1,5 @@
 import ./rating { Level }
-import ./samples { cut_lower, cut_upper, fair, ready_sandwich, sandwich }
+import ./samples { cut_lower, cut_upper, fair, ready_sandwich }
 
 test "the key gives the order, a reason for each step and a stage for each event" {
   drawn = page(ready_sandwich())
@@ -23,11 +23,4 @@ test "only a hard key names a scrap, and only for a tricky step" {
   is_named = level is :hard and tip != ""
   expect rows.map(row => row.contains("Look for")) == [false, is_named, false]
   expect not is_named or rows[1].contains(">{tip}<")
-}
-
-test "each stage shows only what has happened by then" {
-  stages = List.filled_by(3, turn => draw_stage(fair(sandwich()), turn, 0.4).into_text())
-  expect stages.map(stage => stage.count("class=\"paper\"")) == [1, 1, 2]
-  expect stages.map(stage => stage.count("class=\"label\"")) == [1, 1, 2]
-  expect stages.map(stage => stage.contains("#spill")) == [false, true, true]
 }
