@@ -23,14 +23,10 @@ pub spec fn is_arrangement(guess: [Event], events: [Event]) -> Bool {
   guess.size == events.size and every event in events { guess.has(event) }
 }
 
-fn clue_between(clues: [Clue], earlier: Event, later: Event) -> Clue? {
-  claim (result is not none) == is_shown(clues, earlier, later)
-  claim if result is some(found) { found.earlier == earlier and found.later == later }
-  claim if result is some(found) {
-    any clue in clues { identical(clue, found) }
-  }
+pub fn has_clue(clues: [Clue], earlier: Event, later: Event) -> Bool {
+  claim result == is_shown(clues, earlier, later)
 
-  clues.first_where(clue => clue.earlier == earlier and clue.later == later)
+  clues.any(clue => clue.earlier == earlier and clue.later == later)
 }
 
 // Neighbors with no clue between them could trade places, so nothing less than a chain will do.
@@ -38,9 +34,9 @@ pub fn is_only_order(order: [Event], clues: [Clue]) -> Bool {
   claim result == is_chain(order, clues)
 
   for i, event in order {
-    if i > 0 and clue_between(clues, order[i - 1], event) is none { return false }
+    if i > 0 and not has_clue(clues, order[i - 1], event) { return false }
     for j in 0..i + 1 {
-      if clue_between(clues, event, order[j]) is not none { return false }
+      if has_clue(clues, event, order[j]) { return false }
     }
   }
 

@@ -1,7 +1,7 @@
 // Says how hard each step of a puzzle is to see, and so how hard the whole puzzle is.
 import ./evidence { Clue }
 import ./geometry { Point, total_area }
-import ./order { fits, is_arrangement, is_chain, is_shown, no_other_order_fits }
+import ./order { fits, has_clue, is_arrangement, is_chain, is_shown, no_other_order_fits }
 import ./pile { Event }
 import ./puzzle { Puzzle }
 import ./region { Region }
@@ -86,7 +86,7 @@ fn difficulty(puzzle: Puzzle, plain: [Clue], earlier: Event, later: Event) -> Di
         and main_piece(puzzle, earlier).gap_to(main_piece(puzzle, later)) >= 3.0)
   }
 
-  if plain.any(clue => clue.earlier == earlier and clue.later == later) { return :plain }
+  if has_clue(plain, earlier, later) { return :plain }
   if earlier is :cat or later is :cat { return :middling }
 
   gap = main_piece(puzzle, earlier).gap_to(main_piece(puzzle, later))

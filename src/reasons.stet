@@ -1,6 +1,6 @@
 // Chooses the clue that gives each step away, which is the one that the key rings.
 import ./evidence { Clue }
-import ./order { is_shown }
+import ./order { has_clue, is_shown }
 import ./pile { Event }
 import ./puzzle { Puzzle }
 import ./rating { Level, plain_clues }
@@ -35,7 +35,7 @@ fn reason(puzzle: Puzzle, level: Level?, earlier: Event, later: Event) -> Clue {
   claim is_best(puzzle, level, result)
 
   preferred = if level is none { List<Clue>() } else { plain_clues(puzzle) }
-  has_preferred = preferred.any(clue => clue.earlier == earlier and clue.later == later)
+  has_preferred = has_clue(preferred, earlier, later)
   best_clue(if has_preferred { preferred } else { puzzle.clues }, earlier, later)
     else panic("a puzzle's answer is a chain")
 }
