@@ -3,7 +3,7 @@
 // The words have to fit in DejaVu Sans, which often stands in for Arial and is wider.
 import markup
 import ./geometry { Point, point }
-import ./picture { coordinates, definitions, ink, number }
+import ./picture { coordinates, definitions, ink_color, number }
 import ./rating { Level }
 
 const cat: Html = embed "art/cat.html"
@@ -14,7 +14,7 @@ pub const margin = 12.0
 pub fn document(title: Str, body: Html, footer: Str) -> Text {
   svg: Html = """
     <svg xmlns="http://www.w3.org/2000/svg" width="210mm" height="297mm" viewBox="0 0 210 297"
-      font-family="Arial, Helvetica, sans-serif" fill="{ink}">
+      font-family="Arial, Helvetica, sans-serif" fill="{ink_color}">
     <title>{title}</title>
     {definitions()}
     <rect width="210" height="297" fill="#fffdf7"/>

@@ -18,6 +18,10 @@ const unwanted_runs: List<Text> = ["ABC", "DICK", "FAG", "FCK", "FECK"]
 const max_piles = 2000
 const tries_for_each_event = 1500
 
+// The rule is only that a sheet lies on the desk. The search keeps it this much further in, which
+// leaves room for its shadow and the desk's rim. Another size would give seeds different piles.
+const desk_margin = 3.0
+
 // Overlapping sheets are turned at least this far from each other, so their edges stay distinct.
 const min_tilt_degrees = 9.0
 
@@ -30,7 +34,8 @@ spec fn has_own_looks(sheets: [Sheet], count: Int) -> Bool {
 }
 
 // The sheet is on the desk, clear of the bottle, and turned from each sheet that it lies on.
-// The sizes are written out, so that a slip in a constant breaks the proof.
+// The sizes are written out, so that a slip in a constant breaks the proof. `desk_margin` is no
+// part of the rule, so a corner may be 0 mm from the desk's edge here.
 spec fn lies_well(sheet: Sheet, below: [Sheet], spill: Point) -> Bool {
   not sheet.outline().corners.any(corner => desk().distance_to(corner) > 0.0)
     and not sheet.outline().distance_to(spill) < 14.0
@@ -209,7 +214,7 @@ fn lands_well(pile: Pile, sheet: Sheet) -> Bool {
   claim if result { lies_well(sheet, pile.sheets, pile.spill) }
 
   outline = sheet.outline()
-  if outline.corners.any(corner => desk().distance_to(corner) > -3.0) { return false }
+  if outline.corners.any(corner => desk().distance_to(corner) > -desk_margin) { return false }
   if outline.distance_to(pile.spill) < spill_radius { return false }
   if pile.sheets.any(other => is_aligned(sheet, other) and overlaps(sheet, other)) { return false }
 

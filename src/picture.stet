@@ -10,7 +10,7 @@ const patterns: Html = embed "art/patterns.html"
 const desk_art: Html = embed "art/desk.html"
 
 // Outlines have the ink's color too, so that a print across an edge looks whole.
-pub const ink = "#22204a"
+pub const ink_color = "#22204a"
 
 pub const letter_size = 6.2
 
@@ -44,9 +44,9 @@ pub fn draw_view(view: View) -> Html {
   prints = polygons_path(view.prints.flat_map(shown => shown.pieces))
   """
     {sheets.map(draw_paper)}
-    <path fill="{ink}" fill-opacity=".2" d="{polygons_path(shadows(view))}"/>
-    <path fill="none" stroke="{ink}" stroke-width=".45" stroke-linecap="round" d="{edges}"/>
-    <path class="prints" fill="{ink}" d="{prints}"/>
+    <path fill="{ink_color}" fill-opacity=".2" d="{polygons_path(shadows(view))}"/>
+    <path fill="none" stroke="{ink_color}" stroke-width=".45" stroke-linecap="round" d="{edges}"/>
+    <path class="prints" fill="{ink_color}" d="{prints}"/>
     """
 }
 
@@ -72,19 +72,28 @@ pub fn draw_labels(labels: [Label], size: F64 = letter_size) -> List<Html> {
   labels.sorted_by(label => label.letter).map(label => draw_label(label, size))
 }
 
-// The disc grows with its letter, but only within the room that every label has. To fit in that, a
-// larger letter is thinner, does without the rim, and sits higher for the sake of a J's tail.
-pub fn draw_label(label: Label, size: F64 = letter_size) -> Html {
-  enlarged = size / letter_size
-  (radius, rim, baseline, weight) = if label_radius * enlarged + 0.2 <= room_needed {
-    (label_radius * enlarged, ".4", 2.2 * enlarged, "bold")
-  } else {
-    (room_needed, "0", 2.0 * enlarged, "normal")
-  }
+// `baseline` is how far the letter's foot is below the disc's middle.
+data LabelStyle { radius: F64, rim_width: Str, baseline: F64, weight: Str }
 
+// The disc grows with its letter, but only within the room that every label has. The letters in the
+// stages of twelve sheets are too large for that. To fit, they're thinner, do without the rim, and
+// sit higher for the sake of a J's tail.
+fn label_style(size: F64) -> LabelStyle {
+  enlarged = size / letter_size
+  radius = label_radius * enlarged
+  half_rim = 0.2
+  if radius + half_rim <= room_needed {
+    LabelStyle { radius, rim_width: ".4", baseline: 2.2 * enlarged, weight: "bold" }
+  } else {
+    LabelStyle { radius: room_needed, rim_width: "0", baseline: 2.0 * enlarged, weight: "normal" }
+  }
+}
+
+pub fn draw_label(label: Label, size: F64 = letter_size) -> Html {
+  LabelStyle { radius, rim_width, baseline, weight } = label_style(size)
   """
     <g class="label" transform="translate({coordinates(label.at)})">
-      <circle r="{number(radius)}" fill="#fff" stroke="{ink}" stroke-width="{rim}"/>
+      <circle r="{number(radius)}" fill="#fff" stroke="{ink_color}" stroke-width="{rim_width}"/>
       <text y="{number(baseline)}" font-size="{number(size)}" font-weight="{weight}" text-anchor="middle">{label.letter}</text>
     </g>
     """

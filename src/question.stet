@@ -2,7 +2,7 @@
 import markup
 import ./geometry { Point, point }
 import ./layout { centered, document, draw_cat, foot, line, margin, page_width, placed }
-import ./picture { draw_desk, draw_view, ink, number }
+import ./picture { draw_desk, draw_view, ink_color, number }
 import ./pile { Pile, Print, Sheet, desk_width }
 import ./rating { Level }
 import ./ready { ReadyToPrint }
@@ -122,7 +122,7 @@ fn answer_boxes(count: Size) -> List<Html> {
     caption = if turn == 0 { "first" } else if turn == count - 1 { "last" } else { "{turn + 1}" }
     box: Html = """
       <rect class="box" x="{number(1.0 - pitch / 2.0)}" width="{side}" height="{side}" rx="2"
-        fill="#fff" stroke="{ink}" stroke-width=".5"/>
+        fill="#fff" stroke="{ink_color}" stroke-width=".5"/>
       {centered(point(0.0, pitch + 2.5), 3.4, caption)}
       """
     placed(point(page_width / 2.0 + pitch * (F64(turn) - F64(count - 1) / 2.0), 260.5), 1.0, box)
