@@ -3,9 +3,10 @@
 import cmath
 import math
 
-from replay import ROUNDING, make, position
-from solve_pages import numbers, polar
-from truthful_key import BADGE, RING, circles, ring_groups
+from support.geometry import polar
+from support.key_page import BADGE, RING, badges_in, ring_groups, ringed_desk
+from support.program import make
+from support.svg import ROUNDING, numbers, position
 
 CLEAR = 6
 
@@ -48,7 +49,7 @@ def check(key):
     """Returns whether any two rings are close enough to need a gap."""
     groups = ring_groups(key)
     centers = [position(group) for group in groups]
-    badges = [position(badge) for badge in circles(key.find("./*/*[@href='#desk']/.."), BADGE)]
+    badges = [position(badge) for badge in badges_in(ringed_desk(key))]
     for group, center, badge in zip(groups, centers, badges, strict=True):
         assert [line.get("stroke") for line in group] == ["#fff", "#c8102e"]
         others = [other for other in centers if other != center]

@@ -11,7 +11,9 @@ import subprocess
 import tempfile
 from pathlib import Path
 
-COMMAND = [os.environ["PROGRAM"], "--seed", "2", "--sheets", "3"]
+from support.program import PROGRAM
+
+COMMAND = [PROGRAM, "--seed", "2", "--sheets", "3"]
 OPTIONS = {"puzzle": "--out", "key": "--key"}
 
 # FD stands for a pipe like the one that a shell makes of >(command).

@@ -3,8 +3,12 @@
 import random
 import re
 
-from replay import CASES, ROUNDING, distance, history, look, make, middle, of_class, position, words
-from solve_pages import CAT, contains, edges, polygons
+from replay import CASES, history, look
+from solve_pages import CAT
+from support.geometry import along, contains, distance, edges, middle
+from support.key_page import ringed_desk
+from support.program import make
+from support.svg import ROUNDING, of_class, polygons, position, words
 
 SHADOW = 0.7 + 0.9j
 
@@ -12,10 +16,6 @@ SHADOW = 0.7 + 0.9j
 def is_drawn(pieces, spot):
     """Rounding leaves cracks between the pieces, so this tries a few spots."""
     return any(contains(piece, spot + step) for piece in pieces for step in (0, 0.002, 0.002j))
-
-
-def along(a, b):
-    return [a + (b - a) * (step + 0.5) / 12 for step in range(12)]
 
 
 def check_paper_and_ink(papers, prints, events):
@@ -110,7 +110,7 @@ def check(puzzle, key):
     assert re.fullmatch(r"translate\([\d ]+\) scale\(1\)", drawing.get("transform"))
     assert check_picture(drawing, events, sheets) == []
 
-    ringed = key.find("./*/*[@href='#desk']/..")
+    ringed = ringed_desk(key)
     check_picture(ringed, events, sheets)
     assert {label[0].get("r") for label in of_class(drawing, "label") + of_class(ringed, "label")} == {"4.5"}
 

@@ -6,32 +6,28 @@ answer or desk isn't mended by pasting in new values: it means that published nu
 work. Only a whole page's digest may be replaced, by a fix that's meant to change how it's drawn.
 """
 import hashlib
-import os
 import re
-import subprocess
-import xml.etree.ElementTree as xml
 from pathlib import Path
 
-# Each row has a seed, a number of sheets, the answer, and digests of the puzzle's desk, the whole
-# puzzle and the key.
-KNOWN = [
-    (1, 3, "C, Smudge, A, B", "9a759563f711", "b8633ea2f365", "3f0fb1495d2b"),
-    (1, 4, "C, D, Smudge, B, A", "c8e458c40cdd", "31b130ac4b19", "38fd0cec26e3"),
-    (1, 5, "D, C, A, E, Smudge, B", "45cb0c87bafe", "a471a9184100", "d1d51790263d"),
-    (1, 6, "E, D, B, A, Smudge, F, C", "ad36c6b38f5d", "37b24812f4ae", "4a7f7252cdb3"),
-    (1, 7, "C, G, Smudge, E, F, A, D, B", "e31917112096", "993ba665cb51", "c57c9dae978b"),
-    (1, 8, "E, F, A, B, Smudge, G, C, D, H", "c5c51d1ad860", "7771caa94ab3", "f4ca0824103f"),
-    (1, 9, "G, I, D, E, H, F, Smudge, C, B, A", "43023d394bfb", "98944c244599", "174e108d8ab0"),
-    (1, 10, "F, D, A, Smudge, I, C, E, J, H, G, B", "e1810141a6f4", "2455329a3549", "495faa06b89e"),
-    (1, 11, "F, H, I, C, G, A, Smudge, B, J, D, K, E", "e64547ab5bd6", "e97a62a734ac", "3d350bff960a"),
-    (1, 12, "B, D, A, H, Smudge, C, J, K, L, I, F, E, G", "23a6ea85cc44", "a969a53b00ba", "6fa271aca7f3"),
-    (0, 7, "D, B, Smudge, C, A, G, E, F", "3b7af98db5b8", "b3efc8b92491", "a063b7542dce"),
-    (42, 7, "G, F, E, Smudge, D, A, C, B", "eb65944834f6", "c62fced4e5d6", "24564f72b149"),
-    (18446744073709551615, 7, "F, G, C, D, Smudge, B, E, A", "2f913aea4be4", "316e489193a3", "d74f588bb612"),
-]
+from support.key_page import answer_line
+from support.program import make
 
-# The same, with a level after the number of sheets.
-KNOWN_AT_LEVELS = [
+# Each row has a seed, a number of sheets, a level, the answer, and digests of the puzzle's desk, the
+# whole puzzle and the key.
+KNOWN = [
+    (1, 3, None, "C, Smudge, A, B", "9a759563f711", "b8633ea2f365", "3f0fb1495d2b"),
+    (1, 4, None, "C, D, Smudge, B, A", "c8e458c40cdd", "31b130ac4b19", "38fd0cec26e3"),
+    (1, 5, None, "D, C, A, E, Smudge, B", "45cb0c87bafe", "a471a9184100", "d1d51790263d"),
+    (1, 6, None, "E, D, B, A, Smudge, F, C", "ad36c6b38f5d", "37b24812f4ae", "4a7f7252cdb3"),
+    (1, 7, None, "C, G, Smudge, E, F, A, D, B", "e31917112096", "993ba665cb51", "c57c9dae978b"),
+    (1, 8, None, "E, F, A, B, Smudge, G, C, D, H", "c5c51d1ad860", "7771caa94ab3", "f4ca0824103f"),
+    (1, 9, None, "G, I, D, E, H, F, Smudge, C, B, A", "43023d394bfb", "98944c244599", "174e108d8ab0"),
+    (1, 10, None, "F, D, A, Smudge, I, C, E, J, H, G, B", "e1810141a6f4", "2455329a3549", "495faa06b89e"),
+    (1, 11, None, "F, H, I, C, G, A, Smudge, B, J, D, K, E", "e64547ab5bd6", "e97a62a734ac", "3d350bff960a"),
+    (1, 12, None, "B, D, A, H, Smudge, C, J, K, L, I, F, E, G", "23a6ea85cc44", "a969a53b00ba", "6fa271aca7f3"),
+    (0, 7, None, "D, B, Smudge, C, A, G, E, F", "3b7af98db5b8", "b3efc8b92491", "a063b7542dce"),
+    (42, 7, None, "G, F, E, Smudge, D, A, C, B", "eb65944834f6", "c62fced4e5d6", "24564f72b149"),
+    (18446744073709551615, 7, None, "F, G, C, D, Smudge, B, E, A", "2f913aea4be4", "316e489193a3", "d74f588bb612"),
     (1, 3, "easy", "C, B, Smudge, A", "130edf0d52c6", "3b64f31e81ab", "f47caf69c3c3"),
     (1, 4, "easy", "B, Smudge, C, A, D", "59d2e86be9bb", "f494e0cacf45", "0a872cc94617"),
     (1, 5, "easy", "D, B, E, C, Smudge, A", "8ac49d9d4db4", "a975d51a5cd1", "6d69fe62ea7e"),
@@ -61,20 +57,15 @@ def digest(drawing):
     return hashlib.sha256(drawing).hexdigest()[:12]
 
 
-def made(options):
-    command = [os.environ["PROGRAM"], *options.split(), "--out", "puzzle.svg", "--key", "key.svg"]
-    subprocess.run(command, check=True)
-    answer = xml.parse("key.svg").find(".//*[@id='answer']")[0].text
+def made(*case):
+    answer = answer_line(make(*case)[1])
     puzzle, key = Path("puzzle.svg").read_bytes(), Path("key.svg").read_bytes()
     [desk] = re.findall(b'(?s)<g id="pile">.*?</g>\n</g>\n', puzzle)
     return [answer, digest(desk), digest(puzzle), digest(key)]
 
 
 if __name__ == "__main__":
-    for seed, sheets, *known in KNOWN:
-        found = made(f"--seed {seed} --sheets {sheets}")
-        assert found == known, (seed, sheets, found, known)
-    for seed, sheets, level, *known in KNOWN_AT_LEVELS:
-        found = made(f"--seed {seed} --sheets {sheets} --level {level}")
+    for seed, sheets, level, *known in KNOWN:
+        found = made(seed, sheets, level)
         assert found == known, (seed, sheets, level, found, known)
-    assert made("--seed 42") == made("--seed 42 --sheets 7")
+    assert made(42) == made(42, 7)

@@ -1,19 +1,18 @@
 #!/usr/bin/env python3
 """Rates the pages of each level (rule 7 in NOTES.md), and holds them to all the other rules too."""
 import itertools
-import multiprocessing
-import os
 import random
-import tempfile
 
 import clear_rings
 import honest_pictures
 import stage_letters
 import truthful_key
 from ratings import Rater, level_of
-from replay import ROUNDING, history, make, position, words
+from replay import history
 from solve_pages import CAT, solutions
-from truthful_key import BADGE, circles, ring_groups
+from support.key_page import ring_centers, second_lines
+from support.program import check_side_by_side, make
+from support.svg import ROUNDING, words
 
 CASES = [
     *((42, 5, "easy"), (1, 7, "hard")),  # The owner's cases.
@@ -34,12 +33,6 @@ class LevelReader(Rater):
         return {at: ink for at, ink in counted.items() if self.is_plainly_on(letter, at)} or counted
 
 
-def second_lines(key):
-    """Returns the words under each step's sentence, or None."""
-    below = [key[list(key).index(badge) + 2] for badge in circles(key, BADGE)]
-    return [words(line) if line.tag.endswith("text") else None for line in below[1:]]
-
-
 def check_step(rater, pair, ring, second_line, level):
     if plain := rater.plain_spots(*pair):
         # Of prints on a sheet, truthful_key checks which is the best. Otherwise it's the first.
@@ -55,6 +48,7 @@ def check_step(rater, pair, ring, second_line, level):
 
 
 def check(seed, sheets, level, rating):
+    random.seed(0)
     puzzle, key = make(seed, sheets, level)
     events = history(key)
     rater, order = Rater(events), [event.name for event in events]
@@ -66,7 +60,7 @@ def check(seed, sheets, level, rating):
     assert f"Level: {level}" in map(words, puzzle)
     assert (WARNING in map(words, puzzle)) == (level == "hard")
 
-    rings = [position(ring) for ring in ring_groups(key)]
+    rings = ring_centers(key)
     for step in zip(pairs, rings, second_lines(key), strict=True):
         check_step(rater, *step, level)
 
@@ -76,13 +70,6 @@ def check(seed, sheets, level, rating):
     truthful_key.check(key, LevelReader)
 
 
-def check_in_own_folder(case):
-    random.seed(0)
-    with tempfile.TemporaryDirectory() as folder:
-        os.chdir(folder)
-        check(*case, rating="easy" if case in REALLY_EASY else case[2])
-
-
 if __name__ == "__main__":
-    with multiprocessing.Pool(4) as pool:
-        pool.map(check_in_own_folder, CASES + REALLY_EASY, 1)
+    rated = [(*case, case[2]) for case in CASES] + [(*case, "easy") for case in REALLY_EASY]
+    check_side_by_side(check, rated)

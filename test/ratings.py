@@ -7,16 +7,12 @@ their numbers, so it can misjudge a clue that's within a hair of a limit.
 import collections
 import itertools
 
-from replay import Event, depth, middle
-from solve_pages import CAT, STICKER, contains, disc, edges
-from truthful_key import WHOLE_PRINT, Reader, cross, shared_area
+from replay import Event
+from solve_pages import CAT, STICKER
+from support.geometry import contains, cross, depth, disc, edges, gap, height, length_inside, middle, overlap, shared_area
+from truthful_key import WHOLE_PRINT, Reader
 
 Cell = collections.namedtuple("Cell", "letter strip row corners")
-
-
-def height(edge, x):
-    a, b = edge
-    return a.imag + (b - a).imag * (x - a.real) / (b - a).real
 
 
 def cells(sheets):
@@ -51,25 +47,6 @@ def flood(shown, label):
     for cell in reached:
         reached += [other for other in shown if are_joined(cell, other) and other not in reached]
     return [cell.corners for cell in reached]
-
-
-def gap(shapes, spots):
-    return min(-depth(shape, spot) for shape in shapes for spot in spots)
-
-
-def overlap(shapes, others):
-    return sum(shared_area(shape, other) for shape in shapes for other in others)
-
-
-def length_inside(shape, p, q):
-    for a, b in edges(shape):
-        start, end = cross(b - a, p - a), cross(b - a, q - a)
-        if max(start, end) < 0:
-            return 0
-        if min(start, end) < 0:
-            cut = p + (q - p) * start / (start - end)
-            p, q = (cut, q) if start < 0 else (p, cut)
-    return abs(q - p)
 
 
 class Rater(Reader):

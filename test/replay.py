@@ -3,11 +3,9 @@
 A stage gives the whole outline of the sheet that has just fallen, or the whole trail. So this knows
 what's buried, and shares no code with the program.
 """
-import os
-import subprocess
-import xml.etree.ElementTree as xml
-
-from solve_pages import CAT, contains, edges, numbers, polygons
+from solve_pages import CAT
+from support.geometry import depth
+from support.svg import ROUNDING, of_class, polygons, position, words
 
 # Each is a seed and a number of sheets.
 CASES = [
@@ -19,48 +17,6 @@ CASES = [
     (40, 3),  # A rounding crack runs out from a ringed corner.
     (325, 7),  # A buried edge passes under the very middle of a label.
 ]
-
-# The files round their numbers to 0.001 mm, and their angles to 0.001°.
-ROUNDING = 0.005
-
-
-def make(seed, sheets, level=None, answer_page=None):
-    """Returns the roots of the puzzle and the key."""
-    options = f"--seed {seed} --sheets {sheets} --out puzzle.svg --key key.svg"
-    if level:
-        options += f" --level {level}"
-    if answer_page:
-        options += f" --answer-page {answer_page}"
-    print(options, flush=True)
-    assert subprocess.check_output([os.environ["PROGRAM"], *options.split()]) == b""
-    return xml.parse("puzzle.svg").getroot(), xml.parse("key.svg").getroot()
-
-
-def of_class(parent, name):
-    return parent.findall(f".//*[@class='{name}']")
-
-
-def words(element):
-    return "".join(element.itertext()).strip()
-
-
-def position(element):
-    return complex(*numbers(element.get("transform"))[:2])
-
-
-def middle(polygon):
-    return sum(polygon) / len(polygon)
-
-
-def distance(spot, a, b):
-    along = ((spot - a) / (b - a)).real if a != b else 0
-    return abs(spot - a - (b - a) * min(max(along, 0), 1))
-
-
-def depth(polygon, spot):
-    """Returns how far inside the polygon a spot is, which is negative if it's outside."""
-    nearest = min(distance(spot, a, b) for a, b in edges(polygon))
-    return nearest if contains(polygon, spot) else -nearest
 
 
 class Event:

@@ -7,12 +7,13 @@ puzzle alone arrives, and the command fails. Only a real run can have its output
 With --rate the same pages are saved, and nothing arrives if one would go where the report does.
 """
 import itertools
-import os
 import subprocess
 import tempfile
 from pathlib import Path
 
-COMMAND = [os.environ["PROGRAM"], "--seed", "1", "--sheets", "3"]
+from support.program import PROGRAM
+
+COMMAND = [PROGRAM, "--seed", "1", "--sheets", "3"]
 PIPE = "a pipe"
 
 # Each name for a file, and the file that it leads to. Any other route leads to standard output.

@@ -3,74 +3,16 @@
 
 This shares no code with the program. Like a reader, it only asks what shows at a spot.
 """
-import cmath
-import collections
 import functools
-import math
-import os
-import re
-import subprocess
 import xml.etree.ElementTree as xml
+
+from support.geometry import DEGREES, SLACK, area, bounds, contains, disc, dots, edges, polar
+from support.key_page import answer_line
+from support.program import make
+from support.svg import numbers, polygons
 
 CAT = "Smudge"
 STICKER = 18
-DEGREES = range(0, 360, 3)
-
-# Areas are counted in dots of this size, which may be off by SLACK square millimeters.
-DOT_WIDTH, DOT_HEIGHT = 0.005, 0.02
-SLACK = 0.25
-
-
-def numbers(text):
-    return [float(number) for number in re.findall(r"-?[\d.]+", text)]
-
-
-def polar(radius, degrees):
-    return cmath.rect(radius, math.radians(degrees))
-
-
-def polygons(path):
-    turn = polar(1, numbers(path.get("transform", "0"))[0])
-    pieces = path.get("d").split("M")[1:]
-    return [[complex(*numbers(corner)) * turn for corner in piece.split("L")] for piece in pieces]
-
-
-def edges(polygon):
-    return [(a, b) for a, b in zip(polygon, polygon[1:] + polygon[:1]) if a != b]
-
-
-def contains(polygon, spot):
-    spanning = [(a, b) for a, b in edges(polygon) if (a.imag > spot.imag) != (b.imag > spot.imag)]
-    crossings = [a + (b - a) * (spot - a).imag / (b - a).imag for a, b in spanning]
-    return sum(crossing.real > spot.real for crossing in crossings) % 2 == 1
-
-
-def bounds(polygon):
-    xs, ys = [corner.real for corner in polygon], [corner.imag for corner in polygon]
-    return min(xs), max(xs), min(ys), max(ys)
-
-
-def disc(center, radius):
-    return [center + polar(radius, angle) for angle in DEGREES]
-
-
-def dots(pieces, center):
-    """Returns the dots that convex pieces cover in a 24 mm square, as a number's bits for each row."""
-    rows = collections.defaultdict(int)
-    for piece in pieces:
-        crossings = collections.defaultdict(list)
-        for a, b in edges([corner - center + 12 + 12j for corner in piece]):
-            top, bottom = max(min(a.imag, b.imag), 0), min(max(a.imag, b.imag), 24)
-            for row in range(math.ceil(top / DOT_HEIGHT), math.ceil(bottom / DOT_HEIGHT)):
-                x = (a + (b - a) * (row * DOT_HEIGHT - a.imag) / (b - a).imag).real
-                crossings[row].append(round(min(max(x, 0), 24) / DOT_WIDTH))
-        for row, columns in crossings.items():
-            rows[row] |= (1 << max(columns)) - (1 << min(columns))
-    return rows
-
-
-def area(rows):
-    return sum(row.bit_count() for row in rows) * DOT_WIDTH * DOT_HEIGHT
 
 
 class Page:
@@ -216,12 +158,11 @@ def solutions(page):
 
 
 def check(seed, sheets):
-    options = f"--seed {seed} --sheets {sheets} --out puzzle.svg --key key.svg"
-    subprocess.run([os.environ["PROGRAM"], *options.split()], check=True)
-    answer = xml.parse("key.svg").find(".//*[@id='answer']")[0].text.split(", ")
-    assert len(answer) == sheets + 1 and CAT in answer[1:-1], (options, answer)
+    _, key = make(seed, sheets)
+    answer = answer_line(key).split(", ")
+    assert len(answer) == sheets + 1 and CAT in answer[1:-1], (seed, sheets, answer)
     found = solutions(Page("puzzle.svg"))
-    assert found == [answer], (options, answer, found[:3])
+    assert found == [answer], (seed, sheets, answer, found[:3])
 
 
 if __name__ == "__main__":

@@ -3,16 +3,15 @@
 import collections
 import itertools
 
-from replay import ROUNDING, depth, history, make, of_class, position
-from solve_pages import CAT, numbers
+from replay import history
+from solve_pages import CAT
+from support.geometry import depth
+from support.program import make
+from support.svg import ROUNDING, of_class, position, scale
 
 POINT = 25.4 / 72
 
 Label = collections.namedtuple("Label", "letter at radius size")
-
-
-def scale(group):
-    return numbers(group.get("transform"))[2]
 
 
 def measure(label, at, enlarged=1):

@@ -1,18 +1,19 @@
 #!/usr/bin/env python3
 """Solves and rates puzzles from what their sticker leaves showing (rules 8 and 9 in NOTES.md)."""
 import itertools
-import multiprocessing
-import os
 import re
-import tempfile
 from pathlib import Path
 
 import truthful_key
-from level_pages import LevelReader, check_step, second_lines
+from level_pages import LevelReader, check_step
 from ratings import Rater
-from replay import ROUNDING, history, make, position, words
+from replay import history
 from solve_pages import STICKER, solutions
-from truthful_key import WHOLE_PRINT, Reader, ring_groups, shared_area
+from support.geometry import shared_area
+from support.key_page import ring_centers, second_lines
+from support.program import check_side_by_side, make
+from support.svg import ROUNDING, words
+from truthful_key import WHOLE_PRINT, Reader
 
 # Each is a seed, a number of sheets and a level.
 USUAL = [
@@ -73,7 +74,7 @@ def check(seed, sheets, level, number):
     assert [rater.difficulty(*pair) for pair in pairs] == [bare.difficulty(*pair) for pair in pairs]
 
     truthful_key.check(key, LevelReader if level else Reader)
-    rings = [position(ring) for ring in ring_groups(key)]
+    rings = ring_centers(key)
     assert not any(page.is_covered(ring, 6.2 - ROUNDING) for ring in rings)
     if level:
         for step in zip(pairs, rings, second_lines(key), strict=True):
@@ -82,12 +83,8 @@ def check(seed, sheets, level, number):
     return at == (22 + 148j if page.spill == 170 + 154j else 164 + 148j)
 
 
-def check_in_own_folder(case, number):
-    with tempfile.TemporaryDirectory() as folder:
-        os.chdir(folder)
-        assert check(*case, number) == (case in USUAL), case
-
-
 if __name__ == "__main__":
-    with multiprocessing.Pool(4) as pool:
-        pool.starmap(check_in_own_folder, zip(USUAL + MOVED, itertools.cycle([34, 1, 999])), 1)
+    cases = USUAL + MOVED
+    numbered = [(*case, number) for case, number in zip(cases, itertools.cycle([34, 1, 999]))]
+    for case, is_usual in zip(cases, check_side_by_side(check, numbered), strict=True):
+        assert is_usual == (case in USUAL), case

@@ -1,12 +1,12 @@
 #!/usr/bin/env python3
 """Compares what --rate prints with a rating of the pages that it saves."""
 import itertools
-import os
-import subprocess
 from pathlib import Path
 
 from ratings import Rater, level_of
-from replay import history, make, words
+from replay import history
+from support.program import make, save_pages
+from support.svg import words
 
 CASES = [
     *((3, sheets) for sheets in range(3, 13)),
@@ -17,8 +17,7 @@ CASES = [
 
 
 def report(seed, sheets):
-    options = f"--seed {seed} --sheets {sheets} --rate --out rated.svg --key rated_key.svg"
-    printed = subprocess.check_output([os.environ["PROGRAM"], *options.split()], text=True)
+    printed = save_pages(f"--seed {seed} --sheets {sheets} --rate", "rated.svg", "rated_key.svg")
     assert Path("rated.svg").read_bytes() == Path("puzzle.svg").read_bytes()
     assert Path("rated_key.svg").read_bytes() == Path("key.svg").read_bytes()
     return printed.splitlines()

@@ -2,53 +2,18 @@
 """Follows each sentence of the key to the ring nearest its number, and looks there in the puzzle."""
 import re
 
-from replay import CASES, ROUNDING, history, make, middle, position, words
-from solve_pages import CAT, SLACK, Page, contains, edges, read_labels, wedges
-
-RING, BADGE = 7, 4.2
+from replay import CASES, history
+from solve_pages import CAT, Page, read_labels, wedges
+from support.geometry import SLACK, contains, middle, shared_area
+from support.key_page import BADGE, RING, answer_line, badges_in, ring_centers, ringed_desk, sentences
+from support.program import make
+from support.svg import ROUNDING, position, words
 
 # A third of a print, less what counting spots may miss.
 NOTICEABLE = 0.31
 
 # A whole print's ink in square millimeters, and how far the file's rounding may move such an area.
 WHOLE_PRINT, INK_SLACK = 49.43, 0.04
-
-
-def circles(parent, radius):
-    return [group for group in parent if len(group) and group[0].get("r") == str(radius)]
-
-
-def ring_groups(key):
-    """A ring is a white line and a red one, whether or not they have gaps."""
-    drawing = key.find("./*/*[@href='#desk']/..")
-    return [group for group in drawing if [line.get("fill") for line in group] == ["none"] * 2]
-
-
-def sentences(key):
-    """Returns the list beside the picture, in which each sentence follows its number."""
-    rows = [(badge, key[list(key).index(badge) + 1]) for badge in circles(key, BADGE)]
-    for number, (badge, sentence) in enumerate(rows, 1):
-        assert words(badge) == str(number)
-        assert abs(position(badge).imag - float(sentence.get("y"))) < 2
-    return [words(sentence) for _, sentence in rows]
-
-
-def cross(a, b):
-    return (a.conjugate() * b).imag
-
-
-def shared_area(shape, window):
-    """Both are convex, and run clockwise."""
-    for a, b in edges(window):
-        kept = []
-        for p, q in edges(shape):
-            start, end = cross(b - a, p - a), cross(b - a, q - a)
-            if start >= 0:
-                kept.append(p)
-            if (start < 0) != (end < 0):
-                kept.append(p + (q - p) * start / (start - end))
-        shape = kept
-    return sum(cross(p, q) for p, q in edges(shape)) / 2
 
 
 class Reader:
@@ -121,14 +86,13 @@ class Reader:
 def check(key, reader_class=Reader):
     events = history(key)
     order = [event.name for event in events]
-    assert words(key.find(".//*[@id='answer']")) == ", ".join(order)
+    assert answer_line(key) == ", ".join(order)
 
     first, *steps = sentences(key)
     assert first == f"{order[0]} fell on the bare desk."
 
-    drawing = key.find("./*/*[@href='#desk']/..")
-    rings = [position(ring) for ring in ring_groups(key)]
-    badges = {int(words(badge)): position(badge) for badge in circles(drawing, BADGE)}
+    rings = ring_centers(key)
+    badges = {int(words(badge)): position(badge) for badge in badges_in(ringed_desk(key))}
     assert len(steps) == len(rings) == len(order) - 1
     assert sorted(badges) == list(range(2, len(order) + 1))
 

@@ -2,16 +2,14 @@
 """Paints both pages in Chromium, and expects every word to show whole and clear of its neighbors."""
 import html
 import json
-import multiprocessing
 import os
 import re
 import shutil
 import subprocess
 import sys
-import tempfile
 from pathlib import Path
 
-from replay import make
+from support.program import check_side_by_side, make
 
 ASKED = "Arial, Helvetica, sans-serif"
 
@@ -56,16 +54,9 @@ def check(*case):
     return faults(pages)
 
 
-def check_in_own_folder(case):
-    with tempfile.TemporaryDirectory(ignore_cleanup_errors=True) as folder:
-        os.chdir(folder)
-        return check(*case)
-
-
 if __name__ == "__main__":
     if not can_paint():
         Path(os.environ["SKIP_FILE"]).write_text(f"It needs Chromium, {' and '.join(FONTS)}.")
         sys.exit()
-    with multiprocessing.Pool(4) as pool:
-        found = sum(pool.map(check_in_own_folder, CASES, 1), [])
+    found = sum(check_side_by_side(check, CASES), [])
     assert not found, "\n".join(found)

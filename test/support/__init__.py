@@ -1,0 +1,1 @@
+"""Runs the built program and reads its pages, for the scripts. It shares no code with the program."""
