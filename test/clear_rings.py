@@ -59,7 +59,7 @@ def check(key):
 
 
 if __name__ == "__main__":
-    # Two rings are close in the owner's case, one ring is two clues, and three rings crowd together.
+    # In these, two rings would cover each other's clues, one ring is two clues, and three crowd.
     cases = [(236, 7), (79, 7), (882, 7)]
     cases += [(seed, 3 + seed % 3, level) for seed in range(60) for level in (None, "medium")]
     crowded = [case for case in cases if check(make(*case)[1])]

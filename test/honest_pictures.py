@@ -3,11 +3,11 @@
 import random
 import re
 
-from replay import CASES, history, look
-from solve_pages import CAT
+from support.cases import CASES
 from support.geometry import along, contains, distance, edges, middle
 from support.key_page import ringed_desk
 from support.program import make
+from support.replay import CAT, history, look
 from support.svg import ROUNDING, of_class, polygons, position, words
 
 SHADOW = 0.7 + 0.9j

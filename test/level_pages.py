@@ -7,15 +7,16 @@ import clear_rings
 import honest_pictures
 import stage_letters
 import truthful_key
-from ratings import Rater, level_of
-from replay import history
-from solve_pages import CAT, solutions
 from support.key_page import ring_centers, second_lines
 from support.program import check_side_by_side, make
+from support.ratings import LevelReader, Rater, level_of
+from support.replay import CAT, history
+from support.solver import solutions
 from support.svg import ROUNDING, words
 
 CASES = [
-    *((42, 5, "easy"), (1, 7, "hard")),  # The owner's cases.
+    *((42, 5, "easy"), (1, 7, "hard")),  # Each has its level's default number of sheets.
+    # These are each level's smallest and largest.
     *((2, 3, "easy"), (2, 8, "easy"), (2, 3, "medium"), (3, 12, "medium")),
     *((2, 6, "hard"), (2, 9, "hard")),
     *((3, 7, "hard"), (5, 7, "hard")),  # Two scraps at a ring, with either one first in the alphabet.
@@ -24,13 +25,6 @@ CASES = [
 REALLY_EASY = [(500046, 8, "medium"), (1, 5, "medium")]
 
 WARNING = "A sheet may peep out in more than one place. Match the patterns!"
-
-
-class LevelReader(Rater):
-    def prints_on(self, letter, doubt):
-        """If any prints are plain, the key chooses among those alone."""
-        counted = super().prints_on(letter, doubt)
-        return {at: ink for at, ink in counted.items() if self.is_plainly_on(letter, at)} or counted
 
 
 def check_step(rater, pair, ring, second_line, level):

@@ -3,10 +3,9 @@
 import collections
 import itertools
 
-from replay import history
-from solve_pages import CAT
 from support.geometry import depth
 from support.program import make
+from support.replay import CAT, history
 from support.svg import ROUNDING, of_class, position, scale
 
 POINT = 25.4 / 72

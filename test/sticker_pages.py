@@ -5,19 +5,21 @@ import re
 from pathlib import Path
 
 import truthful_key
-from level_pages import LevelReader, check_step
-from ratings import Rater
-from replay import history
-from solve_pages import STICKER, solutions
+from level_pages import check_step
 from support.geometry import shared_area
 from support.key_page import ring_centers, second_lines
 from support.program import check_side_by_side, make
+from support.puzzle_page import STICKER
+from support.ratings import LevelReader, Rater
+from support.reader import WHOLE_PRINT, Reader
+from support.replay import history
+from support.solver import solutions
 from support.svg import ROUNDING, words
-from truthful_key import WHOLE_PRINT, Reader
 
 # Each is a seed, a number of sheets and a level.
 USUAL = [
-    *((4, 7, None), (10, 7, None), (7, 7, None), (3, 5, "easy"), (2, 7, "hard")),  # The owner's.
+    *((4, 7, None), (10, 7, None), (7, 7, None)),  # Seed 10's bottle sends it to the bottom left.
+    *((3, 5, "easy"), (2, 7, "hard")),  # With a level, it's at the left and then at the right.
     (3, 12, None),
     (57, 5, "easy"),  # It hides a plain corner, and the step has another beside a print.
 ]

@@ -3,14 +3,17 @@
 import itertools
 from pathlib import Path
 
-from ratings import Rater, level_of
-from replay import history
 from support.program import make, save_pages
+from support.ratings import Rater, level_of
+from support.replay import history
 from support.svg import words
 
 CASES = [
     *((3, sheets) for sheets in range(3, 13)),
-    *((1013, 4), (1004, 5), (1035, 7), (1029, 7), (1025, 4)),  # The owner's cases.
+    (1004, 5),  # Every step is plain, so it's easy.
+    *((1013, 4), (1029, 7)),  # Middling steps make these medium.
+    (1025, 4),  # One tricky step is still medium.
+    (1035, 7),  # Two make it hard.
     (211, 4),  # A sheet's corner is inside the heel of the print that it hides.
     *((500030, 5), (10, 7)),  # A plain corner is near a print, but not near its ink.
 ]

@@ -18,7 +18,8 @@ FONTS = ["Liberation Sans", "DejaVu Sans"]
 
 # Each is a seed, a number of sheets, a level and a page for the sticker.
 CASES = [
-    *((1, 7, "hard"), (3, 12)),  # The owner's cases.
+    (1, 7, "hard"),  # In a wide font, the title is near the level's badge, and the story near the cat.
+    (3, 12),  # The stages are at their smallest.
     *((1, sheets) for sheets in range(3, 13)),
     *((2, 3, "easy"), (2, 8, "easy"), (2, 3, "medium"), (3, 12, "medium")),
     *((2, 6, "hard"), (2, 9, "hard")),

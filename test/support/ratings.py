@@ -7,10 +7,10 @@ their numbers, so it can misjudge a clue that's within a hair of a limit.
 import collections
 import itertools
 
-from replay import Event
-from solve_pages import CAT, STICKER
 from support.geometry import contains, cross, depth, disc, edges, gap, height, length_inside, middle, overlap, shared_area
-from truthful_key import WHOLE_PRINT, Reader
+from support.puzzle_page import STICKER
+from support.reader import WHOLE_PRINT, Reader
+from support.replay import CAT, Event
 
 Cell = collections.namedtuple("Cell", "letter strip row corners")
 
@@ -135,3 +135,10 @@ class Rater(Reader):
 
 def level_of(steps):
     return "easy" if set(steps) == {"plain"} else "hard" if steps.count("tricky") >= 2 else "medium"
+
+
+class LevelReader(Rater):
+    def prints_on(self, letter, doubt):
+        """If any prints are plain, the key chooses among those alone."""
+        counted = super().prints_on(letter, doubt)
+        return {at: ink for at, ink in counted.items() if self.is_plainly_on(letter, at)} or counted

@@ -3,20 +3,10 @@
 A stage gives the whole outline of the sheet that has just fallen, or the whole trail. So this knows
 what's buried, and shares no code with the program.
 """
-from solve_pages import CAT
 from support.geometry import depth
 from support.svg import ROUNDING, of_class, polygons, position, words
 
-# Each is a seed and a number of sheets.
-CASES = [
-    *((2, sheets) for sheets in range(3, 13)),
-    *((27, 7), (1000, 4), (4572, 7), (1043, 9), (1000, 3), (1055, 4)),  # The owner's cases.
-    (79, 7),  # One print is two clues.
-    (882, 7),  # Three rings crowd together, and the roomiest spot for a number is by the wrong one.
-    (766, 7),  # The only good spots for a number are in a narrow gap.
-    (40, 3),  # A rounding crack runs out from a ringed corner.
-    (325, 7),  # A buried edge passes under the very middle of a label.
-]
+CAT = "Smudge"
 
 
 class Event:
