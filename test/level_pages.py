@@ -3,42 +3,27 @@
 import itertools
 import random
 
-import clear_rings
-import honest_pictures
-import stage_letters
-import truthful_key
-from support.key_page import ring_centers, second_lines
+from checks.level_steps import check_level_steps
+from checks.pictures import check_pictures
+from checks.rings import check_rings
+from checks.sentences import check_sentences
+from checks.stages import check_stages
 from support.program import check_side_by_side, make
 from support.ratings import LevelReader, Rater, level_of
-from support.replay import CAT, history
+from support.replay import history
 from support.solver import solutions
-from support.svg import ROUNDING, words
+from support.svg import words
 
 CASES = [
     *((42, 5, "easy"), (1, 7, "hard")),  # Each has its level's default number of sheets.
-    # These are each level's smallest and largest.
-    *((2, 3, "easy"), (2, 8, "easy"), (2, 3, "medium"), (3, 12, "medium")),
-    *((2, 6, "hard"), (2, 9, "hard")),
+    *((2, 3, "easy"), (2, 3, "medium"), (2, 6, "hard")),  # Each has the fewest,
+    *((2, 8, "easy"), (3, 12, "medium"), (2, 9, "hard")),  # or the most.
     *((3, 7, "hard"), (5, 7, "hard")),  # Two scraps at a ring, with either one first in the alphabet.
 ]
 
 REALLY_EASY = [(500046, 8, "medium"), (1, 5, "medium")]
 
 WARNING = "A sheet may peep out in more than one place. Match the patterns!"
-
-
-def check_step(rater, pair, ring, second_line, level):
-    if plain := rater.plain_spots(*pair):
-        # Of prints on a sheet, truthful_key checks which is the best. Otherwise it's the first.
-        allowed = plain if pair[1] == CAT else plain[:1]
-        assert any(abs(ring - spot) < ROUNDING for spot in allowed), (pair, ring, plain)
-
-    expected = None
-    if level == "hard" and rater.difficulty(*pair) == "tricky":
-        first, *other = rater.scraps_at(ring, pair)
-        scraps = f"scraps of {first} and {other[0]}" if other else f"a scrap of {first}"
-        expected = f"Look for {scraps}."
-    assert second_line == expected, (pair, second_line, expected)
 
 
 def check(seed, sheets, level, rating):
@@ -54,14 +39,11 @@ def check(seed, sheets, level, rating):
     assert f"Level: {level}" in map(words, puzzle)
     assert (WARNING in map(words, puzzle)) == (level == "hard")
 
-    rings = ring_centers(key)
-    for step in zip(pairs, rings, second_lines(key), strict=True):
-        check_step(rater, *step, level)
-
-    clear_rings.check(key)
-    honest_pictures.check(puzzle, key)
-    stage_letters.check(key)
-    truthful_key.check(key, LevelReader)
+    check_level_steps(key, rater, pairs, level)
+    check_rings(key)
+    check_pictures(puzzle, key)
+    check_stages(key)
+    check_sentences(key, LevelReader)
 
 
 if __name__ == "__main__":

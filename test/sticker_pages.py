@@ -4,10 +4,10 @@ import itertools
 import re
 from pathlib import Path
 
-import truthful_key
-from level_pages import check_step
+from checks.level_steps import check_level_steps
+from checks.sentences import check_sentences
 from support.geometry import shared_area
-from support.key_page import ring_centers, second_lines
+from support.key_page import ring_centers
 from support.program import check_side_by_side, make
 from support.puzzle_page import STICKER
 from support.ratings import LevelReader, Rater
@@ -75,12 +75,10 @@ def check(seed, sheets, level, number):
     assert solutions(page) == [order]
     assert [rater.difficulty(*pair) for pair in pairs] == [bare.difficulty(*pair) for pair in pairs]
 
-    truthful_key.check(key, LevelReader if level else Reader)
-    rings = ring_centers(key)
-    assert not any(page.is_covered(ring, 6.2 - ROUNDING) for ring in rings)
+    check_sentences(key, LevelReader if level else Reader)
+    assert not any(page.is_covered(ring, 6.2 - ROUNDING) for ring in ring_centers(key))
     if level:
-        for step in zip(pairs, rings, second_lines(key), strict=True):
-            check_step(rater, *step, level)
+        check_level_steps(key, rater, pairs, level)
 
     return at == (22 + 148j if page.spill == 170 + 154j else 164 + 148j)
 
