@@ -5,7 +5,8 @@
    it's the one in the key.
 2. I never need an overlap or a print that is buried, or too small to notice, or a sheet that shows
    too little clean pattern to know it by. Nor do I need the first print of the walk, which is no
-   clue, on a sheet or under one, but is like any other print in every other way.
+   clue, on a sheet or under one. Like any other, it's drawn, keeps overlaps and labels at a distance,
+   and may be one of the five that show whole.
 3. Every sheet shows its whole label, on its own paper and clear of ink.
 4. The picture is honest: each spot shows what is uppermost there, and ink shows only on what was
    uppermost when the cat walked.
