@@ -132,8 +132,8 @@ measuring is only tested.
   12 mm of it. The walk's first print is never a clue, nor is an overlap less than 20 mm from the middle
   of the spill.
 - **The key.** For each step, it chooses a clue about those two events. With a level, it chooses among
-  the step's plain clues alone, if there are any. Of prints on a sheet, it takes the one with the most
-  ink there, to within 0.1 mm².
+  the step's plain clues alone, if there are any. Of the prints on a sheet that it may choose, it takes
+  the one with the most ink there, to within 0.1 mm².
 - **The level.** The search overlooks some clues beside prints, so the program gathers them again from
   the finished pile, and the pages and the report always go by those. A puzzle has the level that was
   asked for, as the program rates it, unless it's a medium one that's really easy. Then the user chose
@@ -150,7 +150,7 @@ level are tested once more on the finished pile, and the program panics if they 
 
 ## What is only tested
 
-`stet test` tests these:
+`stet test --scripts` tests these:
 - Which pieces show, and which clues are large enough and clear of ink and other things. Both are
   compared with a slow model that replays random piles one spot at a time.
 - Which clues are plain, and finding a main piece, which is compared with a flood fill of random grids.
@@ -163,12 +163,13 @@ level are tested once more on the finished pile, and the program panics if they 
   report as they were.
 - Reading the options, and that each hint's words fit its picture.
 - That a failed save leaves both files as they were, or names the page that it couldn't take back. Each
-  call to a simulated disk is failed in turn.
+  call to a simulated disk is failed in turn, and test/failed_saves.py tries real files and pipes.
+- That neither page takes the other's place or the report's, by any name or redirection
+  (test/separate_pages.py).
 
-`stet test --scripts` also runs the built program, on a puzzle of each size and a few awkward ones. The
-scripts share their readers in test/support/ and their checks in test/checks/, and use none of the
-program's code. Only whole_words.py paints the pages, so nothing tests how a browser or a printer draws
-the shapes.
+The other scripts check the pages of a puzzle of each size, and of a few awkward ones. They read the
+shapes in the SVG, so nothing tests how a browser or a printer draws those. What they share is in
+test/support/ and test/checks/.
 
 | Script in test/ | What it expects |
 |-|-|
@@ -182,5 +183,3 @@ the shapes.
 | sticker_pages.py | There's one sticker, with the right words, and the rest of both pages is unchanged. From what it leaves showing, only the key's answer fits, the key is true and each step has the same rating. |
 | whole_words.py | Painted by Chromium, in DejaVu Sans and in a font with Arial's widths, every word shows whole and clear of its neighbors. The script is skipped on a machine without those. |
 | known_seeds.py | Desks, puzzles and keys of every size, at every level and none, match their records, byte for byte. |
-| separate_pages.py | Neither page takes the other's place or the report's, by any name or redirection. |
-| failed_saves.py | With real files and pipes, a failed save changes no file, and names any page that it couldn't take back. |
